@@ -1,0 +1,71 @@
+// A tree of items that grows at its leaves. Its nodes sit in one list, and a removed node's slot is
+// used again, so a steady turnover allocates nothing.
+
+// A node's place in the list. It says nothing about the node once that has been removed.
+pub type Slot = Size
+
+type Node<T: Owned> {
+  item: T?,  // The root and the vacant slots have none.
+  depth: Size,
+  parent: Slot,
+  child_count: Size,
+}
+
+pub type Tree<T: Owned> { nodes: List<Node<T>>, vacant: List<Slot>, pub readonly root: Slot }
+
+pub fn Tree.new() -> Tree<T> {
+  root = Node<T> { item: none, depth: 0, parent: 0, child_count: 0 }
+  Tree { nodes: [root], vacant: [], root: 0 }
+}
+
+// The number of items in the tree.
+pub fn Tree.size(self) -> Size { @nodes.size - @vacant.size - 1 }
+
+pub fn Tree.depth(self, slot: Slot) -> Size { @nodes[slot].depth }
+
+pub fn Tree.child_count(self, slot: Slot) -> Size { @nodes[slot].child_count }
+
+pub fn Tree.item(self, slot: Slot) -> read T {
+  @nodes[slot].item else panic("every node below the root has an item")
+}
+
+// Copies the items on the way from the root down to a node.
+pub fn Tree.items_down_to<T: Owned + Copy>(self, slot: Slot) -> List<T> {
+  var items = List<T>(), at = slot
+  while at != @root {
+    items.push(@item(at))
+    at = @nodes[at].parent
+  }
+
+  items.reverse()
+  items
+}
+
+// Adds a leaf under `parent`.
+pub fn Tree.add(edit self, parent: Slot, take item: T) -> Slot {
+  node = Node<T> { item, depth: @depth(parent) + 1, parent, child_count: 0 }
+  @nodes[parent].child_count += 1
+  if @vacant.pop() is some(slot) {
+    @nodes[slot] = node
+    return slot
+  }
+
+  @nodes.push(node)
+  @nodes.size - 1
+}
+
+// If the node is a leaf, removes it and each ancestor that this leaves childless, short of the
+// root.
+pub fn Tree.cut_if_leaf(edit self, slot: Slot) {
+  var at = slot
+  while at != @root and @child_count(at) == 0 { at = @remove_leaf(at) }
+}
+
+// Returns the leaf's parent.
+fn Tree.remove_leaf(edit self, leaf: Slot) -> Slot {
+  parent = @nodes[leaf].parent
+  @nodes[leaf].item = none
+  @nodes[parent].child_count -= 1
+  @vacant.push(leaf)
+  parent
+}
