@@ -1,0 +1,56 @@
+// Compares the package with a model in which each survivor keeps a whole copy of its history.
+import tails { Child, Tails }
+
+// Only two items are used, so that different ancestors often add equal ones.
+type Item = heads | tails
+
+// An ancestor's id is never used again.
+data Ancestor { id: Int, item: Item }
+
+type Model { survivors: Map<Int, List<Ancestor>> = Map.of_pairs([(0, [])]), next_id: Int = 0 }
+
+fn Model.advance(edit self, children: [Child<Item>]) {
+  var next = Map<Int, List<Ancestor>>()
+  for number, child in children {
+    next[number] = @survivors[child.parent] + [Ancestor { id: @next_id, item: child.item }]
+    @next_id += 1
+  }
+
+  @survivors = next
+}
+
+fn Model.stored_count(self) -> Int {
+  Set.of(@survivors.values().flat_map(ancestors => ancestors.map(ancestor => ancestor.id))).size
+}
+
+// The package and the model, which are given the same calls.
+type Pair { real: Tails<Item> = Tails.new(), model: Model = Model {} }
+
+// Each pick's number chooses one of the survivors as a parent.
+fn Pair.advance(edit self, picks: [(u8, Item)]) {
+  if picks.is_empty() {
+    expect @real.advance([]) fails :no_children
+    return
+  }
+
+  parents = @model.survivors.keys()
+  children = picks.map(((pick, item)) => Child { parent: parents[Int(pick) % parents.size], item })
+  @real.advance(children)
+  @model.advance(children)
+}
+
+fn Pair.expect_agreement(self) {
+  expect @real.stored_count() == @model.stored_count()
+  for candidate, ancestors in @model.survivors {
+    expect @real.length == ancestors.size
+    expect @real.tail(candidate) == ancestors.map(ancestor => ancestor.item)
+  }
+}
+
+test "it agrees with the model after each step" (steps: List<List<(u8, Item)>>) {
+  var pair = Pair {}
+  for picks in steps {
+    pair.advance(picks)
+    pair.expect_agreement()
+  }
+}
