@@ -41,6 +41,14 @@ pub fn Tails.stored_count(self) -> Size { @tree.size() }
 
 pub fn Tails.is_survivor(self, candidate: Candidate) -> Bool { @tips.get(candidate) is not none }
 
+// Reads one of a survivor's items in logarithmic time. Positions count from 0, at the start of its
+// history. Returns none for a position outside that.
+pub fn Tails.get(self, candidate: Candidate, position: Int) -> read T? fails Refusal {
+  tip = @tip(candidate)
+  if not 0 <= position < @length { return none }
+  @tree.item(@tree.ancestor(tip, position + 1))
+}
+
 // Copies a survivor's items, oldest first.
 pub fn Tails.tail<T: Owned + Copy>(self, candidate: Candidate) -> List<T> fails Refusal {
   @tree.items_down_to(@tip(candidate))

@@ -24,5 +24,14 @@ test "a step with no children, or with an unknown parent, changes nothing" {
   expect tails.advance([]) fails :no_children
   expect tails.advance(children([(0, "c"), (unknown, "d")])) fails :not_a_survivor(unknown)
   expect tails.tail(unknown) fails :not_a_survivor(unknown)
+  expect tails.get(unknown, 0) fails :not_a_survivor(unknown)
   expect tails == before
+}
+
+test "a survivor is read by position" {
+  var tails = Tails<Text>.new()
+  tails.advance(children([(0, "a"), (0, "b")]))
+  tails.advance(children([(1, "c"), (0, "d")]))
+  expect tails.get(0, 0) == "b" and tails.get(0, 1) == "c" and tails.get(1, 0) == "a"
+  expect tails.get(0, each(-1, 2, Int.min_value(), Int.max_value())) is none
 }

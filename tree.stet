@@ -4,17 +4,22 @@
 // A node's place in the list. It says nothing about the node once that has been removed.
 pub type Slot = Size
 
+// A shortcut to an ancestor. It's only followed if it ends below the root.
+type Jump { slot: Slot, depth: Size }
+
 type Node<T: Owned> {
   item: T?,  // The root and the vacant slots have none.
   depth: Size,
   parent: Slot,
+  jump: Jump,
   child_count: Size,
 }
 
 pub type Tree<T: Owned> { nodes: List<Node<T>>, vacant: List<Slot>, pub readonly root: Slot }
 
 pub fn Tree.new() -> Tree<T> {
-  root = Node<T> { item: none, depth: 0, parent: 0, child_count: 0 }
+  jump = Jump { slot: 0, depth: 0 }
+  root = Node<T> { item: none, depth: 0, parent: 0, jump, child_count: 0 }
   Tree { nodes: [root], vacant: [], root: 0 }
 }
 
@@ -27,6 +32,17 @@ pub fn Tree.child_count(self, slot: Slot) -> Size { @nodes[slot].child_count }
 
 pub fn Tree.item(self, slot: Slot) -> read T {
   @nodes[slot].item else panic("every node below the root has an item")
+}
+
+// Finds the node at `depth` on the way from the root down to a node, in logarithmic time.
+pub fn Tree.ancestor(self, slot: Slot, depth: Size) -> Slot {
+  var at = slot
+  while @depth(at) > depth {
+    node = @nodes[at]
+    at = if node.jump.depth >= depth { node.jump.slot } else { node.parent }
+  }
+
+  at
 }
 
 // Copies the items on the way from the root down to a node.
@@ -43,7 +59,8 @@ pub fn Tree.items_down_to<T: Owned + Copy>(self, slot: Slot) -> List<T> {
 
 // Adds a leaf under `parent`.
 pub fn Tree.add(edit self, parent: Slot, take item: T) -> Slot {
-  node = Node<T> { item, depth: @depth(parent) + 1, parent, child_count: 0 }
+  jump = @jump_for_child_of(parent)
+  node = Node<T> { item, depth: @depth(parent) + 1, parent, jump, child_count: 0 }
   @nodes[parent].child_count += 1
   if @vacant.pop() is some(slot) {
     @nodes[slot] = node
@@ -52,6 +69,18 @@ pub fn Tree.add(edit self, parent: Slot, take item: T) -> Slot {
 
   @nodes.push(node)
   @nodes.size - 1
+}
+
+// Two jumps in a row of the same length are merged into one, which gives lengths of 1, 3, 7 and so
+// on. These are the skew-binary jumps of Myers's "An applicative random-access stack".
+fn Tree.jump_for_child_of(self, parent: Slot) -> Jump {
+  first = @nodes[parent].jump
+  if first.depth > @depth(@root) {
+    second = @nodes[first.slot].jump
+    if @depth(parent) - first.depth == first.depth - second.depth { return second }
+  }
+
+  Jump { slot: parent, depth: @depth(parent) }
 }
 
 // If the node is a leaf, removes it and each ancestor that this leaves childless, short of the

@@ -27,3 +27,11 @@ test "a steady turnover of nodes needs no more slots" {
   for n in 0..1000 { tree.cut_if_leaf(tree.add(tree.root, n)) }
   expect tree.nodes.size == 2
 }
+
+test "every ancestor in a long chain is found" {
+  var tree = Tree<Int>.new(), chain: List<Slot> = [tree.root]
+  for n in 0..200 { chain.push(tree.add(chain[n], n)) }
+  for depth, slot in chain {
+    for above in 1..=depth { expect tree.ancestor(slot, above) == chain[above] }
+  }
+}

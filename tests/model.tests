@@ -44,6 +44,9 @@ fn Pair.expect_agreement(self) {
   for candidate, ancestors in @model.survivors {
     expect @real.length == ancestors.size
     expect @real.tail(candidate) == ancestors.map(ancestor => ancestor.item)
+    for position in -1..=ancestors.size {
+      expect @real.get(candidate, position) == ancestors.get(position)?.item
+    }
   }
 }
 
