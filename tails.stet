@@ -1,5 +1,8 @@
 // A population of sequences that fork and die in generations, as in a beam search or a particle
 // tracker. History that they share is stored once, and a branch is freed when its last one dies.
+//
+// Once all the survivors descend from an item, it's released: the call that settled it returns it,
+// and it's no longer stored. The rest of a survivor's history is its tail.
 
 pub module
 
@@ -36,27 +39,31 @@ pub fn Tails.new() -> Tails<T> {
   Tails { tips: [tree.root], tree, length: 0 }
 }
 
+// The number of items released so far, which is the position at which every tail starts.
+pub fn Tails.released_count(self) -> Size { @tree.depth(@tree.root) }
+
 // The number of items held. One that several survivors share counts once.
 pub fn Tails.stored_count(self) -> Size { @tree.size() }
 
 pub fn Tails.is_survivor(self, candidate: Candidate) -> Bool { @tips.get(candidate) is not none }
 
 // Reads one of a survivor's items in logarithmic time. Positions count from 0, at the start of its
-// history. Returns none for a position outside that.
+// history. Returns none for a position that has been released, or is outside the history.
 pub fn Tails.get(self, candidate: Candidate, position: Int) -> read T? fails Refusal {
   tip = @tip(candidate)
-  if not 0 <= position < @length { return none }
+  if not @released_count() <= position < @length { return none }
   @tree.item(@tree.ancestor(tip, position + 1))
 }
 
-// Copies a survivor's items, oldest first.
+// Copies a survivor's unreleased items, oldest first.
 pub fn Tails.tail<T: Owned + Copy>(self, candidate: Candidate) -> List<T> fails Refusal {
   @tree.items_down_to(@tip(candidate))
 }
 
 // Replaces the survivors with `children`, which are numbered from 0 in the order given. A survivor
-// that has no child dies, and the items that only the dead had are freed.
-pub fn Tails.advance(edit self, take children: List<Child<T>>) fails Refusal {
+// that has no child dies, and the items that only the dead had are freed. Returns the items that
+// this releases, oldest first.
+pub fn Tails.advance(edit self, take children: List<Child<T>>) -> List<T> fails Refusal {
   if children.is_empty() { fail :no_children }
   for child in children {
     if not @is_survivor(child.parent) { fail :not_a_survivor(child.parent) }
@@ -67,6 +74,10 @@ pub fn Tails.advance(edit self, take children: List<Child<T>>) fails Refusal {
   for tip in @tips { @tree.cut_if_leaf(tip) }
   @tips = tips
   @length += 1
+
+  var released = List<T>()
+  @tree.take_trunk(@tips[0], edit released)
+  released
 }
 
 fn Tails.tip(self, candidate: Candidate) -> Slot fails Refusal {

@@ -10,15 +10,15 @@ test "it starts with one survivor, whose history is empty" {
 
 test "shared history is stored once, and an abandoned branch is freed" {
   var tails = Tails<Text>.new()
-  tails.advance(children([(0, "a"), (0, "b"), (0, "c")]))
-  tails.advance(children([(2, "d"), (0, "e"), (2, "f")]))
+  _ = tails.advance(children([(0, "a"), (0, "b"), (0, "c")]))
+  _ = tails.advance(children([(2, "d"), (0, "e"), (2, "f")]))
   expect tails.tail(0) == ["c", "d"] and tails.tail(1) == ["a", "e"] and tails.tail(2) == ["c", "f"]
   expect tails.stored_count() == 5
 }
 
 test "a step with no children, or with an unknown parent, changes nothing" {
   var tails = Tails<Text>.new()
-  tails.advance(children([(0, "a"), (0, "b")]))
+  _ = tails.advance(children([(0, "a"), (0, "b")]))
   before = copy tails
   unknown = each(-1, 2, Int.min_value(), Int.max_value())
   expect tails.advance([]) fails :no_children
@@ -30,8 +30,33 @@ test "a step with no children, or with an unknown parent, changes nothing" {
 
 test "a survivor is read by position" {
   var tails = Tails<Text>.new()
-  tails.advance(children([(0, "a"), (0, "b")]))
-  tails.advance(children([(1, "c"), (0, "d")]))
+  _ = tails.advance(children([(0, "a"), (0, "b")]))
+  _ = tails.advance(children([(1, "c"), (0, "d")]))
   expect tails.get(0, 0) == "b" and tails.get(0, 1) == "c" and tails.get(1, 0) == "a"
   expect tails.get(0, each(-1, 2, Int.min_value(), Int.max_value())) is none
+}
+
+test "an item is released by the step that makes it every survivor's ancestor" {
+  var tails = Tails<Text>.new()
+  expect tails.advance(children([(0, "a"), (0, "b")])).is_empty()
+  expect tails.advance(children([(1, "c"), (0, "d")])).is_empty()
+  expect tails.advance(children([(0, "e"), (0, "f")])) == ["b", "c"]
+  expect tails.released_count() == 2 and tails.stored_count() == 2
+  expect tails.get(1, 1) is none and tails.get(1, 2) == "f" and tails.tail(1) == ["f"]
+  expect tails.advance(children([(1, "g")])) == ["f", "g"]
+  expect tails.stored_count() == 0 and tails.tail(0).is_empty()
+}
+
+test "equal items from different ancestors aren't settled" {
+  var tails = Tails<Text>.new()
+  expect tails.advance(children([(0, "a"), (0, "a")])).is_empty()
+  expect tails.stored_count() == 2
+}
+
+unique type Ticket { number: Int }
+
+test "items that can't be copied are moved in and out" {
+  var tails = Tails<Ticket>.new()
+  released = tails.advance([Child { parent: 0, item: Ticket { number: 7 } }])
+  expect released.size == 1 and released[0].number == 7
 }

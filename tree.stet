@@ -1,15 +1,16 @@
-// A tree of items that grows at its leaves. Its nodes sit in one list, and a removed node's slot is
-// used again, so a steady turnover allocates nothing.
+// A tree of items that grows at its leaves and is consumed from its root. Its nodes sit in one
+// list, and a removed node's slot is used again, so a steady turnover allocates nothing.
 
 // A node's place in the list. It says nothing about the node once that has been removed.
 pub type Slot = Size
 
-// A shortcut to an ancestor. It's only followed if it ends below the root.
+// A shortcut to an ancestor. It's only followed if it ends below the root, since a slot above the
+// root may have been used again.
 type Jump { slot: Slot, depth: Size }
 
 type Node<T: Owned> {
-  item: T?,  // The root and the vacant slots have none.
-  depth: Size,
+  item: T?,     // The root and the vacant slots have none.
+  depth: Size,  // This is counted from the first root, so it never changes.
   parent: Slot,
   jump: Jump,
   child_count: Size,
@@ -97,4 +98,21 @@ fn Tree.remove_leaf(edit self, leaf: Slot) -> Slot {
   @nodes[parent].child_count -= 1
   @vacant.push(leaf)
   parent
+}
+
+// Moves the root down for as long as it has just one child, and adds the items on the way to
+// `taken`. Nodes have no links to their children, so the way is found from `leaf`, which can be any
+// leaf.
+pub fn Tree.take_trunk(edit self, leaf: Slot, edit taken: List<T>) {
+  while @child_count(@root) == 1 {
+    child = @ancestor(leaf, @depth(@root) + 1)
+    taken.push(@move_root_to(child))
+  }
+}
+
+// Returns the child's item.
+fn Tree.move_root_to(edit self, child: Slot) -> T {
+  @vacant.push(@root)
+  @root = child
+  @nodes[child].item.take() else panic("every node below the root has an item")
 }

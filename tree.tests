@@ -35,3 +35,15 @@ test "every ancestor in a long chain is found" {
     for above in 1..=depth { expect tree.ancestor(slot, above) == chain[above] }
   }
 }
+
+test "the trunk is taken as far as the first fork, and the rest stays" {
+  var tree = Tree<Text>.new(), taken = List<Text>()
+  fork = tree.add(tree.add(tree.root, "a"), "b")
+  left = tree.add(fork, "c")
+  right = tree.add(fork, "d")
+  tree.take_trunk(left, edit taken)
+  expect taken == ["a", "b"] and tree.items_down_to(right) == ["d"] and tree.size() == 2
+  tree.cut_if_leaf(left)
+  tree.take_trunk(right, edit taken)
+  expect taken == ["a", "b", "d"] and tree.root == right and tree.size() == 0
+}

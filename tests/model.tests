@@ -19,12 +19,19 @@ fn Model.advance(edit self, children: [Child<Item>]) {
   @survivors = next
 }
 
+// The ancestors that all the survivors have.
+fn Model.settled(self) -> List<Ancestor> {
+  all = @survivors.values()
+  all[0].filter(ancestor => all.all(ancestors => ancestors.has(ancestor)))
+}
+
 fn Model.stored_count(self) -> Int {
-  Set.of(@survivors.values().flat_map(ancestors => ancestors.map(ancestor => ancestor.id))).size
+  ids = Set.of(@survivors.values().flat_map(ancestors => ancestors.map(ancestor => ancestor.id)))
+  ids.size - @settled().size
 }
 
 // The package and the model, which are given the same calls.
-type Pair { real: Tails<Item> = Tails.new(), model: Model = Model {} }
+type Pair { real: Tails<Item> = Tails.new(), model: Model = Model {}, released: List<Item> = [] }
 
 // Each pick's number chooses one of the survivors as a parent.
 fn Pair.advance(edit self, picks: [(u8, Item)]) {
@@ -35,17 +42,20 @@ fn Pair.advance(edit self, picks: [(u8, Item)]) {
 
   parents = @model.survivors.keys()
   children = picks.map(((pick, item)) => Child { parent: parents[Int(pick) % parents.size], item })
-  @real.advance(children)
+  @released.append(@real.advance(children))
   @model.advance(children)
 }
 
 fn Pair.expect_agreement(self) {
+  expect @released == @model.settled().map(ancestor => ancestor.item)
+  expect @real.released_count() == @released.size
   expect @real.stored_count() == @model.stored_count()
   for candidate, ancestors in @model.survivors {
     expect @real.length == ancestors.size
-    expect @real.tail(candidate) == ancestors.map(ancestor => ancestor.item)
+    expect @released + @real.tail(candidate) == ancestors.map(ancestor => ancestor.item)
     for position in -1..=ancestors.size {
-      expect @real.get(candidate, position) == ancestors.get(position)?.item
+      expected = if position < @released.size { none } else { ancestors.get(position)?.item }
+      expect @real.get(candidate, position) == expected
     }
   }
 }
