@@ -60,6 +60,12 @@ pub fn Tails.tail<T: Owned + Copy>(self, candidate: Candidate) -> List<T> fails 
   @tree.items_down_to(@tip(candidate))
 }
 
+// The first position at which two survivors have different ancestors, which is also the number of
+// items that they share. A survivor shares its whole length with itself. It takes logarithmic time.
+pub fn Tails.parting(self, first: Candidate, second: Candidate) -> Size fails Refusal {
+  @tree.fork_depth(@tip(first), @tip(second))
+}
+
 // Replaces the survivors with `children`, which are numbered from 0 in the order given. A survivor
 // that has no child dies, and the items that only the dead had are freed. Returns the items that
 // this releases, oldest first.

@@ -25,6 +25,8 @@ test "a step with no children, or with an unknown parent, changes nothing" {
   expect tails.advance(children([(0, "c"), (unknown, "d")])) fails :not_a_survivor(unknown)
   expect tails.tail(unknown) fails :not_a_survivor(unknown)
   expect tails.get(unknown, 0) fails :not_a_survivor(unknown)
+  expect tails.parting(0, unknown) fails :not_a_survivor(unknown)
+  expect tails.parting(unknown, 0) fails :not_a_survivor(unknown)
   expect tails == before
 }
 
@@ -50,7 +52,15 @@ test "an item is released by the step that makes it every survivor's ancestor" {
 test "equal items from different ancestors aren't settled" {
   var tails = Tails<Text>.new()
   expect tails.advance(children([(0, "a"), (0, "a")])).is_empty()
-  expect tails.stored_count() == 2
+  expect tails.stored_count() == 2 and tails.parting(0, 1) == 0
+}
+
+test "where two survivors parted is counted from the start of their history" {
+  var tails = Tails<Text>.new()
+  _ = tails.advance(children([(0, "a")]))
+  _ = tails.advance(children([(0, "b"), (0, "c")]))
+  _ = tails.advance(children([(0, "d"), (1, "e"), (0, "f")]))
+  expect tails.parting(0, 1) == 1 and tails.parting(0, 2) == 2 and tails.parting(1, 1) == 3
 }
 
 unique type Ticket { number: Int }

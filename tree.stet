@@ -46,6 +46,23 @@ pub fn Tree.ancestor(self, slot: Slot, depth: Size) -> Slot {
   at
 }
 
+// The depth of the last node that's on the way to both of two nodes, which have the same depth. It
+// takes logarithmic time.
+pub fn Tree.fork_depth(self, first: Slot, second: Slot) -> Size {
+  var a = first, b = second
+  while a != b {
+    (jump_a, jump_b) = (@nodes[a].jump, @nodes[b].jump)
+    stays_apart = jump_a.depth == jump_b.depth and jump_a.slot != jump_b.slot
+    (a, b) = if stays_apart and jump_a.depth > @depth(@root) {
+      (jump_a.slot, jump_b.slot)
+    } else {
+      (@nodes[a].parent, @nodes[b].parent)
+    }
+  }
+
+  @depth(a)
+}
+
 // Copies the items on the way from the root down to a node.
 pub fn Tree.items_down_to<T: Owned + Copy>(self, slot: Slot) -> List<T> {
   var items = List<T>(), at = slot

@@ -1,4 +1,5 @@
 // Compares the package with a model in which each survivor keeps a whole copy of its history.
+import random
 import tails { Child, Tails }
 
 // Only two items are used, so that different ancestors often add equal ones.
@@ -57,6 +58,10 @@ fn Pair.expect_agreement(self) {
       expected = if position < @released.size { none } else { ancestors.get(position)?.item }
       expect @real.get(candidate, position) == expected
     }
+
+    for other, others in @model.survivors {
+      expect @real.parting(candidate, other) == ancestors.count(ancestor => others.has(ancestor))
+    }
   }
 }
 
@@ -66,4 +71,21 @@ test "it agrees with the model after each step" (steps: List<List<(u8, Item)>>) 
     pair.advance(picks)
     pair.expect_agreement()
   }
+}
+
+// Generated steps soon settle. Here most candidates just continue, so tails grow long enough for
+// long jumps, and are released from under them.
+test "it agrees with the model when tails are long" {
+  var pair = Pair {}, rng = random.new(each(0..8)), longest_tail = 0
+  for _ in 0..250 {
+    pair.advance(List.filled_by(4, number => {
+      parent = if rng.chance(0.05) { rng.below(4) } else { number }
+      (u8(parent), Item.all[rng.below(2)])
+    }))
+
+    pair.expect_agreement()
+    longest_tail = max(longest_tail, pair.real.tail(0).size)
+  }
+
+  expect longest_tail > 31 and not pair.released.is_empty()
 }
