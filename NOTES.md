@@ -17,3 +17,6 @@
 7. A call that's refused changes nothing.
 
 ## Other rules
+- Pruning checks its scores even when the limit is already met, so a bad call shows up at once.
+- A candidate that has already been dropped still needs a place among the scores, but its score is
+  ignored, even if it's NaN. Infinite scores are allowed, and 0 ties with -0.

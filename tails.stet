@@ -15,21 +15,33 @@ pub type Candidate = Int
 // A candidate of the next generation, which is its parent's sequence with one more item.
 pub data Child<T: Owned> { parent: Candidate, item: T }
 
+// What a pruning did.
+pub data Pruned<T: Owned> {
+  dropped: List<Candidate>,  // Weakest first.
+  released: List<T>,         // Oldest first.
+}
+
 // Why a call was refused. A refused call changes nothing.
-pub type Refusal = no_children | not_a_survivor(Candidate)
+pub type Refusal =
+  | no_children
+  | not_a_survivor(Candidate)
+  | wrong_score_count
+  | nan_score(Candidate)
 
 Refusal is Shown {
   fn text(self) -> Text {
     match self {
       :no_children => "a generation needs at least one candidate"
       :not_a_survivor(candidate) => "candidate {candidate} isn't a survivor"
+      :wrong_score_count => "there has to be one score for each candidate of the newest generation"
+      :nan_score(candidate) => "candidate {candidate}'s score isn't a number"
     }
   }
 }
 
 pub type Tails<T: Owned> {
   tree: Tree<T>,
-  tips: List<Slot>,           // Each candidate's last node.
+  tips: List<Slot?>,          // Each candidate's last node, or none if it has been dropped.
   pub readonly length: Size,  // The number of items in each survivor's full history.
 }
 
@@ -45,7 +57,19 @@ pub fn Tails.released_count(self) -> Size { @tree.depth(@tree.root) }
 // The number of items held. One that several survivors share counts once.
 pub fn Tails.stored_count(self) -> Size { @tree.size() }
 
-pub fn Tails.is_survivor(self, candidate: Candidate) -> Bool { @tips.get(candidate) is not none }
+pub fn Tails.is_survivor(self, candidate: Candidate) -> Bool {
+  0 <= candidate < @tips.size and @tips[candidate] is not none
+}
+
+// The newest generation's candidates in order, apart from any that pruning has dropped.
+pub fn Tails.survivors(self) -> List<Candidate> {
+  var survivors = List<Candidate>()
+  for candidate, tip in @tips {
+    if tip is not none { survivors.push(candidate) }
+  }
+
+  survivors
+}
 
 // Reads one of a survivor's items in logarithmic time. Positions count from 0, at the start of its
 // history. Returns none for a position that has been released, or is outside the history.
@@ -75,17 +99,60 @@ pub fn Tails.advance(edit self, take children: List<Child<T>>) -> List<T> fails 
     if not @is_survivor(child.parent) { fail :not_a_survivor(child.parent) }
   }
 
-  var tips = List<Slot>()
-  for child in take children { tips.push(@tree.add(@tips[child.parent], take child.item)) }
-  for tip in @tips { @tree.cut_if_leaf(tip) }
+  var tips = List<Slot?>()
+  for child in take children {
+    tips.push(@tree.add(survivor_tip(@tips, child.parent), take child.item))
+  }
+
+  for tip in @tips {
+    if tip is some(slot) { @tree.cut_if_leaf(slot) }
+  }
+
   @tips = tips
   @length += 1
 
   var released = List<T>()
-  @tree.take_trunk(@tips[0], edit released)
+  @tree.take_trunk(survivor_tip(@tips, 0), edit released)
   released
 }
 
+// Drops the weakest survivors, one at a time, until at most `limit` items are stored. A lone
+// survivor's items are all released, so any limit can be met, and 0 forces a final decision.
+//
+// `scores` has a score for each candidate of the newest generation, and higher is stronger. Of two
+// that tie, the one with the lower number is stronger. Those that are kept keep their numbers.
+pub fn Tails.prune(edit self, limit: Size, scores: [F64]) -> Pruned<T> fails Refusal {
+  if scores.size != @tips.size { fail :wrong_score_count }
+  for candidate, score in scores {
+    if score.is_nan() and @is_survivor(candidate) { fail :nan_score(candidate) }
+  }
+
+  var pruned = Pruned<T> { dropped: [], released: [] }
+  if @stored_count() <= limit { return pruned }
+
+  var ranking = @survivors()
+  ranking.sort_with((a, b) => is_stronger(scores, a, b))
+  strongest = survivor_tip(@tips, ranking[0])
+  while @stored_count() > limit {
+    weakest = ranking.pop() else panic("a lone survivor has nothing stored")
+    @tree.cut_if_leaf(survivor_tip(@tips, weakest))
+    @tips[weakest] = none
+    @tree.take_trunk(strongest, edit pruned.released)
+    pruned.dropped.push(weakest)
+  }
+
+  pruned
+}
+
+fn is_stronger(scores: [F64], a: Candidate, b: Candidate) -> Bool {
+  scores[a] > scores[b] or (scores[a] == scores[b] and a < b)
+}
+
 fn Tails.tip(self, candidate: Candidate) -> Slot fails Refusal {
-  @tips.get(candidate) else fail :not_a_survivor(candidate)
+  if not @is_survivor(candidate) { fail :not_a_survivor(candidate) }
+  survivor_tip(@tips, candidate)
+}
+
+fn survivor_tip(tips: [Slot?], survivor: Candidate) -> Slot {
+  tips[survivor] else panic("a survivor has a tip")
 }

@@ -70,3 +70,59 @@ test "items that can't be copied are moved in and out" {
   released = tails.advance([Child { parent: 0, item: Ticket { number: 7 } }])
   expect released.size == 1 and released[0].number == 7
 }
+
+// The survivors are "a c", "b d" and "a e".
+fn three_survivors() -> Tails<Text> {
+  var tails = Tails<Text>.new()
+  _ = tails.advance(children([(0, "a"), (0, "b")]))
+  _ = tails.advance(children([(0, "c"), (1, "d"), (0, "e")]))
+  tails
+}
+
+test "pruning does nothing at the limit" {
+  var tails = three_survivors()
+  expect tails.prune(5, [1.0, 2.0, 3.0]) == Pruned { dropped: [], released: [] }
+  expect tails == three_survivors()
+}
+
+test "pruning counts what it releases toward the limit" {
+  var tails = three_survivors()
+  expect tails.prune(2, [2.0, 1.0, 3.0]) == Pruned<Text> { dropped: [1], released: ["a"] }
+  expect tails.survivors() == [0, 2] and tails.tail(2) == ["e"]
+}
+
+test "a limit of 0 leaves the strongest, and releases its whole history" {
+  var tails = three_survivors()
+  pruned = tails.prune(0, [-F64.infinity(), F64.infinity(), 0.0])
+  expect pruned.dropped == [0, 2] and pruned.released == ["b", "d"] and tails.survivors() == [1]
+  expect tails.advance(children([(1, "f")])) == ["f"]
+}
+
+test "in a tie, the higher number is dropped first" {
+  var tails = three_survivors()
+  expect tails.prune(0, [-0.0, 0.0, 0.0]).dropped == [2, 1]
+}
+
+test "a dropped candidate can't be read or continued, and its score is ignored" {
+  var tails = three_survivors()
+  expect tails.prune(4, [1.0, 2.0, 3.0]).dropped == [0]
+  expect tails.get(0, 1) fails :not_a_survivor(0)
+  expect tails.advance(children([(0, "f")])) fails :not_a_survivor(0)
+  expect tails.prune(0, [each(9.0, 0.0 / 0.0), 2.0, 3.0]).dropped == [1]
+}
+
+test "scores that can't rank the survivors change nothing, whatever the limit" {
+  var tails = three_survivors()
+  limit = each(0, 99)
+  expect tails.prune(limit, [1.0, 2.0]) fails :wrong_score_count
+  expect tails.prune(limit, [1.0, 2.0, 3.0, 4.0]) fails :wrong_score_count
+  expect tails.prune(limit, [1.0, 0.0 / 0.0, 3.0]) fails :nan_score(1)
+  expect tails == three_survivors()
+}
+
+test "a refusal says what was wrong" {
+  expect "{Refusal.no_children}" == "a generation needs at least one candidate"
+  expect "{Refusal.not_a_survivor(3)}" == "candidate 3 isn't a survivor"
+  expect "{Refusal.wrong_score_count}".contains("one score for each candidate")
+  expect "{Refusal.nan_score(1)}" == "candidate 1's score isn't a number"
+}

@@ -31,8 +31,25 @@ fn Model.stored_count(self) -> Int {
   ids.size - @settled().size
 }
 
+// Returns the candidates that it dropped.
+fn Model.prune(edit self, limit: Int, scores: [F64]) -> List<Int> {
+  var dropped = List<Int>()
+  while @stored_count() > limit {
+    weakest = @survivors.keys().min_by(number => (scores[number], -number)) else panic("none left")
+    @survivors.retain((number, _) => number != weakest)
+    dropped.push(weakest)
+  }
+
+  dropped
+}
+
 // The package and the model, which are given the same calls.
-type Pair { real: Tails<Item> = Tails.new(), model: Model = Model {}, released: List<Item> = [] }
+type Pair {
+  real: Tails<Item> = Tails.new(),
+  model: Model = Model {},
+  released: List<Item> = [],
+  generation_size: Int = 1,
+}
 
 // Each pick's number chooses one of the survivors as a parent.
 fn Pair.advance(edit self, picks: [(u8, Item)]) {
@@ -45,9 +62,19 @@ fn Pair.advance(edit self, picks: [(u8, Item)]) {
   children = picks.map(((pick, item)) => Child { parent: parents[Int(pick) % parents.size], item })
   @released.append(@real.advance(children))
   @model.advance(children)
+  @generation_size = children.size
+}
+
+// Two bits of `seed` make each score, so that many tie.
+fn Pair.prune(edit self, limit: Size, seed: u32) {
+  scores = List.filled_by(@generation_size, number => F64((seed >> (number % 16 * 2)) & 3))
+  pruned = @real.prune(limit, scores)
+  expect pruned.dropped == @model.prune(limit, scores)
+  @released.extend(pruned.released)
 }
 
 fn Pair.expect_agreement(self) {
+  expect @real.survivors() == @model.survivors.keys()
   expect @released == @model.settled().map(ancestor => ancestor.item)
   expect @real.released_count() == @released.size
   expect @real.stored_count() == @model.stored_count()
@@ -65,10 +92,16 @@ fn Pair.expect_agreement(self) {
   }
 }
 
-test "it agrees with the model after each step" (steps: List<List<(u8, Item)>>) {
+type Step = advance(List<(u8, Item)>) | prune(u8, u32)
+
+test "it agrees with the model after each step" (steps: List<Step>) {
   var pair = Pair {}
-  for picks in steps {
-    pair.advance(picks)
+  for step in steps {
+    match step {
+      :advance(picks) => pair.advance(picks)
+      :prune(limit, seed) => pair.prune(limit, seed)
+    }
+
     pair.expect_agreement()
   }
 }
@@ -88,4 +121,17 @@ test "it agrees with the model when tails are long" {
   }
 
   expect longest_tail > 31 and not pair.released.is_empty()
+}
+
+test "it agrees with the model under a limit that it keeps reaching" {
+  var pair = Pair {}, rng = random.new(each(0..4)), prunings = 0
+  limit = each(0, 5, 20, 40)
+  for _ in 0..100 {
+    pair.advance(List.filled_by(8, number => (u8(number), Item.all[rng.below(2)])))
+    if pair.real.stored_count() > limit { prunings += 1 }
+    pair.prune(limit, u32.wrap(rng.next()))
+    pair.expect_agreement()
+  }
+
+  expect prunings > 10
 }
