@@ -1,0 +1,67 @@
+// Runs the package at sizes where a call that took linear time, or a recursive one, wouldn't
+// finish.
+import random
+import tails { Child, Tails }
+
+// Two survivors share 1,000 items and then stay apart. A third, weaker one forks off at each step.
+fn deep(generations: Size) {
+  var tails = Tails<Int>.new()
+  for position in 0..1000 { _ = tails.advance([Child { parent: 0, item: position }]) }
+  for position in 1000..generations {
+    other = if position == 1000 { 0 } else { 1 }
+    released = tails.advance([
+      Child { parent: 0, item: position },
+      Child { parent: other, item: -position },
+      Child { parent: 0, item: 0 },
+    ])
+
+    verify(released.is_empty(), "nothing settles while two survivors stay apart")
+  }
+
+  for position in 1000..generations {
+    verify(tails.get(1, position) == -position, "each position reads back")
+    verify(tails.parting(0, 1) == 1000, "the survivors part where they forked")
+  }
+
+  pruned = tails.prune(0, [3.0, 2.0, 1.0])
+  verify(pruned.dropped == [2, 1], "the weakest are dropped")
+  verify(
+    pruned.released == List.filled_by(generations - 1000, i => 1000 + i),
+    "the rest is released",
+  )
+}
+
+// A particle filter that picks parents at random, under a limit.
+fn wide(width: Size, generations: Size, limit: Size) {
+  var tails = Tails<Int>.new(), rng = random.new(1), released = List<Int>()
+  for position in 0..generations {
+    parents = tails.survivors()
+    children = List.filled_by(width, _ => {
+      Child { parent: parents[rng.below(parents.size)], item: position }
+    })
+
+    released.append(tails.advance(children))
+    released.extend(tails.prune(limit, List.filled_by(width, _ => rng.float())).released)
+    verify(tails.stored_count() <= limit, "the limit is met")
+  }
+
+  history = released + tails.tail(tails.survivors()[0])
+  verify(history == List.filled_by(generations, position => position), "the history is whole")
+}
+
+fn verify(holds: Bool, rule: Str) {
+  if not holds { panic("failed: {rule}") }
+}
+
+fn timed<E>(name: Str, run: fn() fails E) fails E {
+  start = Clock.monotonic()
+  run()
+  Console.print("{name}: {Clock.monotonic() - start}")
+}
+
+fn main() {
+  timed("a million generations that don't settle", () => deep(1_000_000))
+  timed("1,000 wide for 10,000 generations", () => wide(1000, 10_000, 1_000_000))
+  timed("the same, under a tight limit", () => wide(1000, 10_000, 5000))
+  timed("a million wide for 5 generations", () => wide(1_000_000, 5, 1_500_000))
+}
