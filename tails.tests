@@ -2,6 +2,16 @@ fn children(pairs: [(Candidate, Str)]) -> List<Child<Text>> {
   pairs.map(((parent, item)) => Child<Text> { parent, item })
 }
 
+// All that a user can see, since a Tails has no `==`.
+data View { counts: [Size; 3], survivors: List<(Candidate, List<Text>)> }
+
+fn view(tails: Tails<Text>) -> View {
+  View {
+    counts: [tails.length, tails.released_count(), tails.stored_count()],
+    survivors: tails.survivors().map(survivor => (survivor, tails.tail(survivor))),
+  }
+}
+
 test "it starts with one survivor, whose history is empty" {
   tails = Tails<Text>.new()
   expect tails.is_survivor(0) and tails.tail(0).is_empty()
@@ -19,7 +29,7 @@ test "shared history is stored once, and an abandoned branch is freed" {
 test "a step with no children, or with an unknown parent, changes nothing" {
   var tails = Tails<Text>.new()
   _ = tails.advance(children([(0, "a"), (0, "b")]))
-  before = copy tails
+  before = view(tails)
   unknown = each(-1, 2, Int.min_value(), Int.max_value())
   expect tails.advance([]) fails :no_children
   expect tails.advance(children([(0, "c"), (unknown, "d")])) fails :not_a_survivor(unknown)
@@ -27,7 +37,7 @@ test "a step with no children, or with an unknown parent, changes nothing" {
   expect tails.get(unknown, 0) fails :not_a_survivor(unknown)
   expect tails.parting(0, unknown) fails :not_a_survivor(unknown)
   expect tails.parting(unknown, 0) fails :not_a_survivor(unknown)
-  expect tails == before
+  expect view(tails) == before
 }
 
 test "a survivor is read by position" {
@@ -82,7 +92,7 @@ fn three_survivors() -> Tails<Text> {
 test "pruning does nothing at the limit" {
   var tails = three_survivors()
   expect tails.prune(5, [1.0, 2.0, 3.0]) == Pruned { dropped: [], released: [] }
-  expect tails == three_survivors()
+  expect view(tails) == view(three_survivors())
 }
 
 test "pruning counts what it releases toward the limit" {
@@ -117,7 +127,7 @@ test "scores that can't rank the survivors change nothing, whatever the limit" {
   expect tails.prune(limit, [1.0, 2.0]) fails :wrong_score_count
   expect tails.prune(limit, [1.0, 2.0, 3.0, 4.0]) fails :wrong_score_count
   expect tails.prune(limit, [1.0, 0.0 / 0.0, 3.0]) fails :nan_score(1)
-  expect tails == three_survivors()
+  expect view(tails) == view(three_survivors())
 }
 
 test "a refusal says what was wrong" {
