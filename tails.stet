@@ -111,9 +111,7 @@ pub fn Tails.advance(edit self, take children: List<Child<T>>) -> List<T> fails 
   @tips = tips
   @length += 1
 
-  var released = List<T>()
-  @tree.take_trunk(survivor_tip(@tips, 0), edit released)
-  released
+  @tree.take_trunk(survivor_tip(@tips, 0))
 }
 
 // Drops the weakest survivors, one at a time, until at most `limit` items are stored. A lone
@@ -137,7 +135,7 @@ pub fn Tails.prune(edit self, limit: Size, scores: [F64]) -> Pruned<T> fails Ref
     weakest = ranking.pop() else panic("a lone survivor has nothing stored")
     @tree.cut_if_leaf(survivor_tip(@tips, weakest))
     @tips[weakest] = none
-    @tree.take_trunk(strongest, edit pruned.released)
+    pruned.released.append(@tree.take_trunk(strongest))
     pruned.dropped.push(weakest)
   }
 

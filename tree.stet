@@ -45,6 +45,9 @@ pub type Tree<T: Owned> { nodes: List<Node<T>>, vacant: List<Slot>, pub readonly
   claim @nodes.count(node => node.item is not none) + 1 + @vacant.size == @nodes.size
 
 pub fn Tree.new() -> Tree<T> {
+  claim result.is_leaf(result.root) and result.depth(result.root) == 0
+  claim every slot: Slot { result.has(slot) == (slot == result.root) }
+
   root = Node<T> {
     item: none,
     depth: 0,
@@ -66,6 +69,9 @@ pub fn Tree.depth(self, slot: Slot) -> Size { @nodes[slot].depth }
 pub fn Tree.child_count(self, slot: Slot) -> Size { @nodes[slot].child_count }
 
 pub fn Tree.item(self, slot: Slot) -> read T {
+  proved require @has(slot) and slot != @root
+  claim identical(result, @history(slot)[@depth(slot) - 1])
+
   @nodes[slot].item else panic("every node below the root has an item")
 }
 
@@ -73,7 +79,10 @@ pub fn Tree.item(self, slot: Slot) -> read T {
 pub fn Tree.ancestor(self, slot: Slot, depth: Size) -> Slot {
   proved require @has(slot) and @depth(@root) < depth <= @depth(slot)
   claim result == @path(slot)[depth]
+  claim @has(result) and @depth(result) == depth
+  claim identical(@history(result), @history(slot)[..depth])
 
+  proof on_path(self, slot, depth)
   var at = slot
   while @depth(at) > depth {
     invariant @has(at) and depth <= @depth(at) and @path(at)[depth] == @path(slot)[depth]
@@ -90,9 +99,29 @@ pub fn Tree.ancestor(self, slot: Slot, depth: Size) -> Slot {
 // The depth of the last node that's on the way to both of two nodes, which have the same depth. It
 // takes logarithmic time.
 pub fn Tree.fork_depth(self, first: Slot, second: Slot) -> Size {
+  proved require @has(first) and @has(second) and @depth(first) == @depth(second)
+  claim @depth(@root) <= result <= @depth(first)
+  claim @path(first)[..result + 1] == @path(second)[..result + 1]
+  claim every depth in result + 1..=@depth(first) { @path(first)[depth] != @path(second)[depth] }
+
   var a = first, b = second
   while a != b {
+    invariant @has(a) and @has(b) and @depth(a) == @depth(b) and @depth(a) <= @depth(first)
+    invariant @path(a) == @path(first)[..@depth(a) + 1]
+    invariant @path(b) == @path(second)[..@depth(a) + 1]
+    invariant every depth in @depth(a) + 1..=@depth(first) {
+      @path(first)[depth] != @path(second)[depth]
+    }
+
+    decreases @depth(a)
+
     (jump_a, jump_b) = (@nodes[a].jump, @nodes[b].jump)
+    proof if jump_a.depth == jump_b.depth and jump_a.depth > @depth(@root) {
+      on_path(self, a, jump_a.depth)
+      on_path(self, b, jump_a.depth)
+      if jump_a.slot != jump_b.slot { stay_apart(self, a, b, jump_a.depth) }
+    }
+
     stays_apart = jump_a.depth == jump_b.depth and jump_a.slot != jump_b.slot
     (a, b) = if stays_apart and jump_a.depth > @depth(@root) {
       (jump_a.slot, jump_b.slot)
@@ -106,8 +135,14 @@ pub fn Tree.fork_depth(self, first: Slot, second: Slot) -> Size {
 
 // Copies the items on the way from the root down to a node.
 pub fn Tree.items_down_to<T: Owned + Copy>(self, slot: Slot) -> List<T> {
+  proved require @has(slot)
+  claim identical(@history(@root) + result, @history(slot))
+
   var items = List<T>(), at = slot
   while at != @root {
+    invariant @has(at) and identical(@history(at) + items.reversed(), @history(slot))
+    decreases @depth(at)
+
     items.push(@item(at))
     at = @nodes[at].parent
   }
@@ -119,6 +154,17 @@ pub fn Tree.items_down_to<T: Owned + Copy>(self, slot: Slot) -> List<T> {
 // Adds a leaf under `parent`.
 pub fn Tree.add(edit self, parent: Slot, take item: T) -> Slot {
   proved require @has(parent)
+  claim @root == old @root and not (old self).has(result) and @is_leaf(result)
+  claim @depth(result) == (old self).depth(parent) + 1
+  claim @path(result) == (old self).path(parent) + [result]
+  claim identical(@history(result), (old self).history(parent) + [old item])
+  claim every other: Slot {
+    if (old self).has(other) { @keeps(old self, other) }
+  }
+
+  claim every other: Slot {
+    @is_leaf(other) == (other == result or ((old self).is_leaf(other) and other != parent))
+  }
 
   jump = @jump_for_child_of(parent)
   slot = @vacant.pop() else @nodes.size
@@ -157,10 +203,39 @@ fn Tree.jump_for_child_of(self, parent: Slot) -> Jump {
 // root.
 pub fn Tree.cut_if_leaf(edit self, slot: Slot) {
   proved require @has(slot)
+  claim @root == old @root and @keeps(old self, @root)
+  claim every other: Slot {
+    if (old self).has(other)
+        and other != slot
+        and (old self).depth(other) >= (old self).depth(slot) {
+      @keeps(old self, other) and @is_leaf(other) == (old self).is_leaf(other)
+    }
+  }
+
+  claim every other: Slot {
+    if @is_leaf(other) and other != @root { (old self).is_leaf(other) and other != slot }
+  }
 
   var at = slot
   while at != @root and @child_count(at) == 0 {
-    invariant @has(at)
+    invariant @has(at) and @root == old @root and @keeps(old self, @root)
+    invariant at == slot or (not @has(slot) and @depth(at) < (old self).depth(slot))
+    invariant every other: Slot {
+      if @has(other) { @keeps(old self, other) }
+    }
+
+    invariant every other: Slot {
+      if (old self).has(other)
+          and other != slot
+          and (old self).depth(other) >= (old self).depth(slot) {
+        @keeps(old self, other) and @is_leaf(other) == (old self).is_leaf(other)
+      }
+    }
+
+    invariant every other: Slot {
+      if @is_leaf(other) and other != at { (old self).is_leaf(other) }
+    }
+
     decreases @depth(at)
 
     at = @remove_leaf(at)
@@ -170,7 +245,15 @@ pub fn Tree.cut_if_leaf(edit self, slot: Slot) {
 // Returns the leaf's parent.
 fn Tree.remove_leaf(edit self, leaf: Slot) -> Slot {
   proved require @has(leaf) and leaf != @root and @child_count(leaf) == 0
+  claim @root == old @root and not @has(leaf)
   claim @has(result) and @depth(result) < (old self).depth(leaf)
+  claim every other: Slot {
+    if other != leaf and (@has(other) or (old self).has(other)) { @keeps(old self, other) }
+  }
+
+  claim every other: Slot {
+    if other != leaf and other != result { @is_leaf(other) == (old self).is_leaf(other) }
+  }
 
   parent = @nodes[leaf].parent
   @nodes[leaf].item = none
@@ -179,25 +262,42 @@ fn Tree.remove_leaf(edit self, leaf: Slot) -> Slot {
   parent
 }
 
-// Moves the root down for as long as it has just one child, and adds the items on the way to
-// `taken`. Nodes have no links to their children, so the way is found from `leaf`, which can be any
-// leaf.
-pub fn Tree.take_trunk(edit self, leaf: Slot, edit taken: List<T>) {
+// Moves the root down for as long as it has just one child, and returns the items on the way. Nodes
+// have no links to their children, so the way is found from `leaf`, which can be any leaf.
+pub fn Tree.take_trunk(edit self, leaf: Slot) -> List<T> {
   proved require @is_leaf(leaf)
+  claim @child_count(@root) != 1
+  claim identical(@history(@root), (old self).history(old @root) + result)
+  claim every other: Slot { @is_leaf(other) == (old self).is_leaf(other) }
+  claim every other: Slot {
+    if @has(other) { @keeps(old self, other) }
+  }
 
+  var taken = List<T>()
   while @child_count(@root) == 1 {
-    invariant @is_leaf(leaf)
-    decreases @depth(leaf) - @depth(@root)
+    invariant identical(@history(@root), (old self).history(old @root) + taken)
+    invariant every other: Slot { @is_leaf(other) == (old self).is_leaf(other) }
+    invariant every other: Slot {
+      if @has(other) { @keeps(old self, other) }
+    }
 
-    proof on_path(self, leaf, @depth(@root) + 1)
+    decreases (old self).depth(leaf) - @depth(@root)
+
     child = @ancestor(leaf, @depth(@root) + 1)
     taken.push(@move_root_to(child))
   }
+
+  taken
 }
 
 // Returns the child's item.
 fn Tree.move_root_to(edit self, child: Slot) -> T {
   proved require @has(child) and @depth(child) == @depth(@root) + 1 and @child_count(@root) == 1
+  claim @root == child and identical(@history(child), (old self).history(old @root) + [result])
+  claim every other: Slot { @is_leaf(other) == (old self).is_leaf(other) }
+  claim every other: Slot {
+    if @has(other) { @keeps(old self, other) }
+  }
 
   @vacant.push(@root)
   @root = child
@@ -219,6 +319,15 @@ pub spec fn Tree.path(self, slot: Int) -> [Slot] {
 // The items on the way from the first root to a node, including those that have been taken.
 pub spec fn Tree.history(self, slot: Int) -> [T] {
   if 0 <= slot < @nodes.size { @nodes[slot].history } else { [] }
+}
+
+// Whether a node of an earlier tree is still in this one, with the same past.
+pub spec fn Tree.keeps(self, before: Tree<T>, slot: Int) -> Bool {
+  before.has(slot)
+    and @has(slot)
+    and @nodes[slot].depth == before.nodes[slot].depth
+    and @path(slot) == before.path(slot)
+    and identical(@history(slot), before.history(slot))
 }
 
 spec fn is_node<T: Owned>(nodes: [Node<T>], root: Int, slot: Int) -> Bool {

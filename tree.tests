@@ -37,13 +37,13 @@ test "every ancestor in a long chain is found" {
 }
 
 test "the trunk is taken as far as the first fork, and the rest stays" {
-  var tree = Tree<Text>.new(), taken = List<Text>()
+  var tree = Tree<Text>.new()
   fork = tree.add(tree.add(tree.root, "a"), "b")
   left = tree.add(fork, "c")
   right = tree.add(fork, "d")
-  tree.take_trunk(left, edit taken)
-  expect taken == ["a", "b"] and tree.items_down_to(right) == ["d"] and tree.size() == 2
+  expect tree.take_trunk(left) == ["a", "b"]
+  expect tree.items_down_to(right) == ["d"] and tree.size() == 2
   tree.cut_if_leaf(left)
-  tree.take_trunk(right, edit taken)
-  expect taken == ["a", "b", "d"] and tree.root == right and tree.size() == 0
+  expect tree.take_trunk(right) == ["d"]
+  expect tree.root == right and tree.size() == 0
 }

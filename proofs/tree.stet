@@ -13,3 +13,15 @@ pub proof fn on_path<T: Owned>(tree: Tree<T>, slot: Slot, depth: Int) {
 
   if depth < tree.depth(slot) { on_path(tree, tree.nodes[slot].parent, depth) }
 }
+
+// Paths that have parted never meet again.
+proof fn stay_apart<T: Owned>(tree: Tree<T>, a: Slot, b: Slot, parted: Int) {
+  require tree.has(a), tree.has(b), tree.depth(a) == tree.depth(b)
+  require tree.depth(tree.root) <= parted <= tree.depth(a)
+  require tree.path(a)[parted] != tree.path(b)[parted]
+
+  claim every depth in parted..=tree.depth(a) { tree.path(a)[depth] != tree.path(b)[depth] } by {
+    on_path(tree, a, depth)
+    on_path(tree, b, depth)
+  }
+}
