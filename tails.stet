@@ -6,6 +6,8 @@
 
 pub module
 
+part proofs/tails
+
 import ./tree { Slot, Tree }
 
 // A candidate's number in the newest generation, which is its position in the list that `advance`
@@ -44,15 +46,27 @@ pub type Tails<T: Owned> {
   tips: List<Slot?>,          // Each candidate's last node, or none if it has been dropped.
   pub readonly length: Size,  // The number of items in each survivor's full history.
 }
+  claim any tip in @tips { tip is not none }
+  claim are_leaves_at(@tree, @tips, @length) and are_distinct(@tips)
+  // Nothing abandoned is kept, and nothing settled is held back.
+  claim has_every_leaf(@tree, @tips)
+  claim @tree.child_count(@tree.root) != 1
 
 // Starts with one survivor, number 0, whose history is empty.
 pub fn Tails.new() -> Tails<T> {
+  claim every candidate: Candidate { result.is_survivor(candidate) == (candidate == 0) }
+  claim result.length == 0 and result.history(0).size == 0 and result.released().size == 0
+
   tree = Tree<T>.new()
   Tails { tips: [tree.root], tree, length: 0 }
 }
 
 // The number of items released so far, which is the position at which every tail starts.
-pub fn Tails.released_count(self) -> Size { @tree.depth(@tree.root) }
+pub fn Tails.released_count(self) -> Size {
+  claim result == @released().size
+
+  @tree.depth(@tree.root)
+}
 
 // The number of items held. One that several survivors share counts once.
 pub fn Tails.stored_count(self) -> Size { @tree.size() }
@@ -63,8 +77,22 @@ pub fn Tails.is_survivor(self, candidate: Candidate) -> Bool {
 
 // The newest generation's candidates in order, apart from any that pruning has dropped.
 pub fn Tails.survivors(self) -> List<Candidate> {
+  claim not result.is_empty()
+  claim every candidate: Candidate { result.has(candidate) == @is_survivor(candidate) }
+  claim every j in 0..result.size {
+    every i in 0..j { result[i] < result[j] }
+  }
+
   var survivors = List<Candidate>()
   for candidate, tip in @tips {
+    invariant every other: Candidate {
+      survivors.has(other) == (other < candidate and @is_survivor(other))
+    }
+
+    invariant every j in 0..survivors.size {
+      every i in 0..j { survivors[i] < survivors[j] }
+    }
+
     if tip is not none { survivors.push(candidate) }
   }
 
@@ -74,6 +102,13 @@ pub fn Tails.survivors(self) -> List<Candidate> {
 // Reads one of a survivor's items in logarithmic time. Positions count from 0, at the start of its
 // history. Returns none for a position that has been released, or is outside the history.
 pub fn Tails.get(self, candidate: Candidate, position: Int) -> read T? fails Refusal {
+  claim fails == not @is_survivor(candidate)
+  claim if succeeds {
+    (result is not none) == (@released().size <= position < @length)
+  }
+
+  claim if succeeds and result is some(item) { identical(item, @history(candidate)[position]) }
+
   tip = @tip(candidate)
   if not @released_count() <= position < @length { return none }
   @tree.item(@tree.ancestor(tip, position + 1))
@@ -81,12 +116,22 @@ pub fn Tails.get(self, candidate: Candidate, position: Int) -> read T? fails Ref
 
 // Copies a survivor's unreleased items, oldest first.
 pub fn Tails.tail<T: Owned + Copy>(self, candidate: Candidate) -> List<T> fails Refusal {
+  claim fails == not @is_survivor(candidate)
+  claim if succeeds { identical(@released() + result, @history(candidate)) }
+
   @tree.items_down_to(@tip(candidate))
 }
 
 // The first position at which two survivors have different ancestors, which is also the number of
 // items that they share. A survivor shares its whole length with itself. It takes logarithmic time.
 pub fn Tails.parting(self, first: Candidate, second: Candidate) -> Size fails Refusal {
+  claim succeeds == (@is_survivor(first) and @is_survivor(second))
+  claim if succeeds {
+    result <= @length and every position in 0..@length {
+      (@ancestor(first, position) == @ancestor(second, position)) == (position < result)
+    }
+  }
+
   @tree.fork_depth(@tip(first), @tip(second))
 }
 
@@ -94,24 +139,139 @@ pub fn Tails.parting(self, first: Candidate, second: Candidate) -> Size fails Re
 // that has no child dies, and the items that only the dead had are freed. Returns the items that
 // this releases, oldest first.
 pub fn Tails.advance(edit self, take children: List<Child<T>>) -> List<T> fails Refusal {
+  spec before = old self
+  spec given = old children
+
+  claim succeeds == (given.size > 0 and every child in given { before.is_survivor(child.parent) })
+  claim if fails { identical(self, before) }
+  claim if succeeds {
+    @length == before.length + 1 and identical(@released(), before.released() + result)
+  }
+
+  claim if succeeds {
+    every candidate: Candidate { @is_survivor(candidate) == (0 <= candidate < given.size) }
+  }
+
+  claim if succeeds {
+    every number, child in given {
+      identical(@history(number), before.history(child.parent) + [child.item])
+        and every position in 0..before.length {
+          @ancestor(number, position) == before.ancestor(child.parent, position)
+        }
+    }
+  }
+
+  // Each child is an ancestor in its own right, even if another has the same parent and item.
+  claim if succeeds {
+    every j in 0..given.size {
+      every i in 0..j { @ancestor(i, before.length) != @ancestor(j, before.length) }
+    }
+  }
+
   if children.is_empty() { fail :no_children }
   for child in children {
     if not @is_survivor(child.parent) { fail :not_a_survivor(child.parent) }
   }
 
-  var tips = List<Slot?>()
-  for child in take children {
-    tips.push(@tree.add(survivor_tip(@tips, child.parent), take child.item))
-  }
-
-  for tip in @tips {
-    if tip is some(slot) { @tree.cut_if_leaf(slot) }
-  }
-
+  tips = add_children(edit @tree, @tips, children, proof_only(@length))
+  cut_childless(edit @tree, @tips, proof_only(tips), proof_only(@length))
   @tips = tips
   @length += 1
-
   @tree.take_trunk(survivor_tip(@tips, 0))
+}
+
+// Returns the children's tips.
+fn add_children<T: Owned>(
+  edit tree: Tree<T>,
+  parents: [Slot?],
+  take children: List<Child<T>>,
+  length: ProofOnly<Size>,
+) -> List<Slot?> {
+  spec before = old tree
+  spec given = old children
+
+  proved require are_leaves_at(before, parents, length) and has_every_leaf(before, parents)
+  proved require every child in given {
+    0 <= child.parent < parents.size and parents[child.parent] is not none
+  }
+
+  claim result.size == given.size
+    and are_leaves_at(tree, result, length + 1)
+    and are_distinct(result)
+  claim every number, child in given {
+    continues(tree, result[number], before, parents[child.parent], child.item)
+  }
+
+  claim tree.root == before.root and every slot: Slot {
+    if before.has(slot) { tree.keeps(before, slot) }
+  }
+
+  claim every slot: Slot {
+    if tree.is_leaf(slot) and slot != tree.root { parents.has(slot) or result.has(slot) }
+  }
+
+  var tips = List<Slot?>()
+  for at, child in take children {
+    invariant tips.size == at and are_leaves_at(tree, tips, length + 1) and are_distinct(tips)
+    invariant every number in 0..at {
+      continues(tree, tips[number], before, parents[given[number].parent], given[number].item)
+    }
+
+    invariant tree.root == before.root and every slot: Slot {
+      if before.has(slot) { tree.keeps(before, slot) }
+    }
+
+    invariant every slot: Slot {
+      if tree.is_leaf(slot) and slot != tree.root { parents.has(slot) or tips.has(slot) }
+    }
+
+    tips.push(tree.add(survivor_tip(parents, child.parent), take child.item))
+  }
+
+  tips
+}
+
+// Frees the branches of the parents that got no children.
+fn cut_childless<T: Owned>(
+  edit tree: Tree<T>,
+  parents: [Slot?],
+  tips: ProofOnly<List<Slot?>>,
+  length: ProofOnly<Size>,
+) {
+  spec before = old tree
+
+  proved require are_distinct(parents) and are_leaves_at(before, tips, length + 1)
+  proved require every parent in parents {
+    if parent is some(slot) { before.has(slot) and before.depth(slot) == length }
+  }
+
+  proved require every slot: Slot {
+    if before.is_leaf(slot) and slot != before.root { parents.has(slot) or tips.has(slot) }
+  }
+
+  claim are_leaves_at(tree, tips, length + 1) and has_every_leaf(tree, tips)
+  claim tree.root == before.root and tree.keeps(before, tree.root)
+  claim every tip in tips {
+    if tip is some(slot) { tree.keeps(before, slot) }
+  }
+
+  for at, parent in parents {
+    invariant are_leaves_at(tree, tips, length + 1)
+    invariant tree.root == before.root and tree.keeps(before, tree.root)
+    invariant every tip in tips {
+      if tip is some(slot) { tree.keeps(before, slot) }
+    }
+
+    invariant every i in at..parents.size {
+      if parents[i] is some(slot) { tree.keeps(before, slot) }
+    }
+
+    invariant every slot: Slot {
+      if tree.is_leaf(slot) and slot != tree.root { parents[at..].has(slot) or tips.has(slot) }
+    }
+
+    if parent is some(slot) { tree.cut_if_leaf(slot) }
+  }
 }
 
 // Drops the weakest survivors, one at a time, until at most `limit` items are stored. A lone
@@ -120,6 +280,43 @@ pub fn Tails.advance(edit self, take children: List<Child<T>>) -> List<T> fails 
 // `scores` has a score for each candidate of the newest generation, and higher is stronger. Of two
 // that tie, the one with the lower number is stronger. Those that are kept keep their numbers.
 pub fn Tails.prune(edit self, limit: Size, scores: [F64]) -> Pruned<T> fails Refusal {
+  spec start = old self
+
+  claim succeeds
+    == (scores.size == start.tips.size and every candidate, score in scores {
+      not (start.is_survivor(candidate) and score.is_nan())
+    })
+
+  claim if fails or start.stored_count() <= limit { identical(self, start) }
+  claim if succeeds {
+    @stored_count() <= limit and @continues_from(start, result.released)
+  }
+
+  // It names just those that it dropped.
+  claim if succeeds {
+    every candidate: Candidate {
+      result.dropped.has(candidate)
+        == (start.is_survivor(candidate) and not @is_survivor(candidate))
+    }
+  }
+
+  // They were the weakest, they went in order, and none went once the limit was met.
+  claim if succeeds {
+    every dropped in result.dropped {
+      every kept in 0..scores.size {
+        if @is_survivor(kept) { outranks(scores, kept, dropped) }
+      }
+    }
+  }
+
+  claim if succeeds {
+    every j in 0..result.dropped.size {
+      every i in 0..j { outranks(scores, result.dropped[j], result.dropped[i]) }
+    }
+  }
+
+  claim before Tails<T>.drop(tails, _, _) { tails.stored_count() > limit }
+
   if scores.size != @tips.size { fail :wrong_score_count }
   for candidate, score in scores {
     if score.is_nan() and @is_survivor(candidate) { fail :nan_score(candidate) }
@@ -128,18 +325,60 @@ pub fn Tails.prune(edit self, limit: Size, scores: [F64]) -> Pruned<T> fails Ref
   var pruned = Pruned<T> { dropped: [], released: [] }
   if @stored_count() <= limit { return pruned }
 
-  var ranking = @survivors()
-  ranking.sort_with((a, b) => is_stronger(scores, a, b))
-  strongest = survivor_tip(@tips, ranking[0])
+  var ranking = @strongest_first(scores)
   while @stored_count() > limit {
-    weakest = ranking.pop() else panic("a lone survivor has nothing stored")
-    @tree.cut_if_leaf(survivor_tip(@tips, weakest))
-    @tips[weakest] = none
-    pruned.released.append(@tree.take_trunk(strongest))
+    invariant @continues_from(start, pruned.released) and ranking.size > 0
+    invariant is_ranked(scores, ranking)
+    invariant every candidate: Candidate { ranking.has(candidate) == @is_survivor(candidate) }
+    invariant every candidate: Candidate {
+      pruned.dropped.has(candidate)
+        == (start.is_survivor(candidate) and not @is_survivor(candidate))
+    }
+
+    invariant every dropped in pruned.dropped {
+      every kept in ranking { outranks(scores, kept, dropped) }
+    }
+
+    invariant every j in 0..pruned.dropped.size {
+      every i in 0..j { outranks(scores, pruned.dropped[j], pruned.dropped[i]) }
+    }
+
+    decreases ranking.size
+
+    proof if ranking.size == 1 { lone_survivor_stores_nothing(self, ranking[0]) }
+    weakest = ranking.pop() else panic("there is always a survivor")
+    pruned.released.append(@drop(weakest, ranking[0]))
     pruned.dropped.push(weakest)
   }
 
   pruned
+}
+
+// Returns the items that this releases. `other` can be any other survivor.
+fn Tails.drop(edit self, survivor: Candidate, other: Candidate) -> List<T> {
+  proved require @is_survivor(survivor) and @is_survivor(other) and survivor != other
+  claim @continues_from(old self, result)
+  claim every candidate: Candidate {
+    @is_survivor(candidate) == ((old self).is_survivor(candidate) and candidate != survivor)
+  }
+
+  @tree.cut_if_leaf(survivor_tip(@tips, survivor))
+  @tips[survivor] = none
+  @tree.take_trunk(survivor_tip(@tips, other))
+}
+
+fn Tails.strongest_first(self, scores: [F64]) -> List<Candidate> {
+  proved require scores.size == @tips.size
+  proved require every candidate, score in scores {
+    not (@is_survivor(candidate) and score.is_nan())
+  }
+
+  claim result.size > 0 and is_ranked(scores, result)
+  claim every candidate: Candidate { result.has(candidate) == @is_survivor(candidate) }
+
+  var ranking = @survivors()
+  ranking.sort_with((a, b) => is_stronger(scores, a, b))
+  ranking
 }
 
 fn is_stronger(scores: [F64], a: Candidate, b: Candidate) -> Bool {
@@ -153,4 +392,84 @@ fn Tails.tip(self, candidate: Candidate) -> Slot fails Refusal {
 
 fn survivor_tip(tips: [Slot?], survivor: Candidate) -> Slot {
   tips[survivor] else panic("a survivor has a tip")
+}
+
+// The claims are written in terms of these definitions, which are never compiled.
+
+// All the items that have been released, in order.
+pub spec fn Tails.released(self) -> [T] { @tree.history(@tree.root) }
+
+// A survivor's full history, which is each item that it and its ancestors were given.
+pub spec fn Tails.history(self, survivor: Int) -> [T] { @tree.history(slot_of(@tips, survivor)) }
+
+// Identifies the ancestor that added a survivor's item at `position`, among those of its
+// generation.
+pub spec fn Tails.ancestor(self, survivor: Int, position: Int) -> Int {
+  path = @tree.path(slot_of(@tips, survivor))
+  if 0 <= position < path.size - 1 { path[position + 1] } else { -1 }
+}
+
+// Whether this is an earlier state of the same generation, but for some dropped survivors and the
+// release of `items`.
+pub spec fn Tails.continues_from(self, before: Tails<T>, items: [T]) -> Bool {
+  @length == before.length
+    and @tips.size == before.tips.size
+    and identical(@released(), before.released() + items)
+    and every candidate in 0..@tips.size {
+      if @is_survivor(candidate) {
+        before.is_survivor(candidate)
+          and identical(@history(candidate), before.history(candidate))
+          and every position in 0..@length {
+            @ancestor(candidate, position) == before.ancestor(candidate, position)
+          }
+      }
+    }
+}
+
+pub spec fn outranks(scores: [F64], a: Int, b: Int) -> Bool {
+  0 <= a < scores.size
+    and 0 <= b < scores.size
+    and if a < b { scores[a] >= scores[b] } else { scores[a] > scores[b] }
+}
+
+spec fn is_ranked(scores: [F64], ranking: [Candidate]) -> Bool {
+  every j in 0..ranking.size {
+    every i in 0..j { outranks(scores, ranking[i], ranking[j]) }
+  }
+}
+
+spec fn slot_of(tips: [Slot?], candidate: Int) -> Int {
+  if 0 <= candidate < tips.size and tips[candidate] is some(slot) { slot } else { -1 }
+}
+
+spec fn are_leaves_at<T: Owned>(tree: Tree<T>, tips: [Slot?], depth: Int) -> Bool {
+  every tip in tips {
+    if tip is some(slot) { tree.is_leaf(slot) and tree.depth(slot) == depth }
+  }
+}
+
+spec fn are_distinct(tips: [Slot?]) -> Bool {
+  every j in 0..tips.size {
+    every i in 0..j { tips[i] is none or tips[i] != tips[j] }
+  }
+}
+
+spec fn has_every_leaf<T: Owned>(tree: Tree<T>, tips: [Slot?]) -> Bool {
+  every slot: Slot {
+    if tree.is_leaf(slot) and slot != tree.root { tips.has(slot) }
+  }
+}
+
+// Whether `tip` is a node that adds `item` to a node of an earlier tree.
+spec fn continues<T: Owned>(
+  tree: Tree<T>,
+  tip: Slot?,
+  before: Tree<T>,
+  parent: Slot?,
+  item: T,
+) -> Bool {
+  tip is some(slot)
+    and parent is some(above)
+    and tree.path(slot) == before.path(above) + [slot]
+    and identical(tree.history(slot), before.history(above) + [item])
 }

@@ -62,7 +62,11 @@ pub fn Tree.new() -> Tree<T> {
 }
 
 // The number of items in the tree.
-pub fn Tree.size(self) -> Size { @nodes.size - @vacant.size - 1 }
+pub fn Tree.size(self) -> Size {
+  claim result == @nodes.count(node => node.item is not none)
+
+  @nodes.size - @vacant.size - 1
+}
 
 pub fn Tree.depth(self, slot: Slot) -> Size { @nodes[slot].depth }
 
@@ -308,6 +312,10 @@ fn Tree.move_root_to(edit self, child: Slot) -> T {
 
 // Whether a slot holds a node, which may be the root.
 pub spec fn Tree.has(self, slot: Int) -> Bool { is_node(@nodes, @root, slot) }
+
+pub spec fn Tree.has_item(self, slot: Int) -> Bool {
+  0 <= slot < @nodes.size and @nodes[slot].item is not none
+}
 
 pub spec fn Tree.is_leaf(self, slot: Int) -> Bool { @has(slot) and @nodes[slot].child_count == 0 }
 

@@ -25,3 +25,29 @@ proof fn stay_apart<T: Owned>(tree: Tree<T>, a: Slot, b: Slot, parted: Int) {
     on_path(tree, b, depth)
   }
 }
+
+// Every node is a leaf or has one below it.
+pub spec fn leaf_below<T: Owned>(tree: Tree<T>, slot: Slot) -> Slot {
+  require tree.has(slot)
+  decreases (1 << 56) - tree.nodes[slot].depth
+
+  claim tree.is_leaf(result) and tree.depth(result) >= tree.depth(slot)
+  claim tree.path(result)[tree.depth(slot)] == slot
+
+  child =
+    tree.nodes.find_where(node => node.item is not none and node.parent == slot) else return slot
+  proof on_path(tree, leaf_below(tree, child), tree.depth(child))
+  leaf_below(tree, child)
+}
+
+// If the root has several children, each of them has a sibling.
+pub spec fn sibling_of<T: Owned>(tree: Tree<T>, child: Slot) -> Slot {
+  require tree.has(child), tree.depth(child) == tree.depth(tree.root) + 1
+  require tree.child_count(tree.root) != 1
+
+  claim tree.has(result) and tree.depth(result) == tree.depth(child) and result != child
+
+  others = tree.nodes.with_item_at(child, tree.nodes[tree.root])
+  prove count_children(others, tree.root) > 0
+  others.find_where(node => node.item is not none and node.parent == tree.root) else child
+}
