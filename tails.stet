@@ -6,7 +6,7 @@
 
 pub module
 
-part proofs/tails
+part laws, proofs/tails
 
 import ./tree { Slot, Tree }
 
