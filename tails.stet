@@ -6,6 +6,8 @@
 
 pub module
 
+must only panic explicitly
+
 part laws, proofs/tails
 
 import ./tree { Slot, Tree }
@@ -102,6 +104,8 @@ pub fn Tails.survivors(self) -> List<Candidate> {
 // Reads one of a survivor's items in logarithmic time. Positions count from 0, at the start of its
 // history. Returns none for a position that has been released, or is outside the history.
 pub fn Tails.get(self, candidate: Candidate, position: Int) -> read T? fails Refusal {
+  claim never panics
+  claim terminates
   claim fails == not @is_survivor(candidate)
   claim if succeeds {
     (result is not none) == (@released().size <= position < @length)
@@ -116,6 +120,8 @@ pub fn Tails.get(self, candidate: Candidate, position: Int) -> read T? fails Ref
 
 // Copies a survivor's unreleased items, oldest first.
 pub fn Tails.tail<T: Owned + Copy>(self, candidate: Candidate) -> List<T> fails Refusal {
+  claim never panics
+  claim terminates
   claim fails == not @is_survivor(candidate)
   claim if succeeds { identical(@released() + result, @history(candidate)) }
 
@@ -125,6 +131,8 @@ pub fn Tails.tail<T: Owned + Copy>(self, candidate: Candidate) -> List<T> fails 
 // The first position at which two survivors have different ancestors, which is also the number of
 // items that they share. A survivor shares its whole length with itself. It takes logarithmic time.
 pub fn Tails.parting(self, first: Candidate, second: Candidate) -> Size fails Refusal {
+  claim never panics
+  claim terminates
   claim succeeds == (@is_survivor(first) and @is_survivor(second))
   claim if succeeds {
     result <= @length and every position in 0..@length {
@@ -142,6 +150,8 @@ pub fn Tails.advance(edit self, take children: List<Child<T>>) -> List<T> fails 
   spec before = old self
   spec given = old children
 
+  claim never panics except [tree.too_deep]
+  claim terminates
   claim succeeds == (given.size > 0 and every child in given { before.is_survivor(child.parent) })
   claim if fails { identical(self, before) }
   claim if succeeds {
@@ -282,6 +292,8 @@ fn cut_childless<T: Owned>(
 pub fn Tails.prune(edit self, limit: Size, scores: [F64]) -> Pruned<T> fails Refusal {
   spec start = old self
 
+  claim never panics
+  claim terminates
   claim succeeds
     == (scores.size == start.tips.size and every candidate, score in scores {
       not (start.is_survivor(candidate) and score.is_nan())
@@ -382,6 +394,8 @@ fn Tails.strongest_first(self, scores: [F64]) -> List<Candidate> {
 }
 
 fn is_stronger(scores: [F64], a: Candidate, b: Candidate) -> Bool {
+  require 0 <= a < scores.size, 0 <= b < scores.size
+
   scores[a] > scores[b] or (scores[a] == scores[b] and a < b)
 }
 
@@ -391,6 +405,8 @@ fn Tails.tip(self, candidate: Candidate) -> Slot fails Refusal {
 }
 
 fn survivor_tip(tips: [Slot?], survivor: Candidate) -> Slot {
+  require 0 <= survivor < tips.size
+
   tips[survivor] else panic("a survivor has a tip")
 }
 

@@ -68,9 +68,17 @@ pub fn Tree.size(self) -> Size {
   @nodes.size - @vacant.size - 1
 }
 
-pub fn Tree.depth(self, slot: Slot) -> Size { @nodes[slot].depth }
+pub fn Tree.depth(self, slot: Slot) -> Size {
+  require slot < @nodes.size
 
-pub fn Tree.child_count(self, slot: Slot) -> Size { @nodes[slot].child_count }
+  @nodes[slot].depth
+}
+
+pub fn Tree.child_count(self, slot: Slot) -> Size {
+  require slot < @nodes.size
+
+  @nodes[slot].child_count
+}
 
 pub fn Tree.item(self, slot: Slot) -> read T {
   proved require @has(slot) and slot != @root
@@ -176,7 +184,7 @@ pub fn Tree.add(edit self, parent: Slot, take item: T) -> Slot {
     path: proof_only(@nodes[parent].path + [slot]),
     history: proof_only(@nodes[parent].history + [item]),
     item,
-    depth: @nodes[parent].depth + 1,
+    depth: Size.of(@nodes[parent].depth + 1) else too_deep(),
     parent,
     jump,
     child_count: 0,
@@ -186,6 +194,8 @@ pub fn Tree.add(edit self, parent: Slot, take item: T) -> Slot {
   @nodes[parent].child_count += 1
   slot
 }
+
+pub fn too_deep() -> never { panic("a history can't have more than 2^56 items") }
 
 // Two jumps in a row of the same length are merged into one, which gives lengths of 1, 3, 7 and so
 // on. These are the skew-binary jumps of Myers's "An applicative random-access stack".
