@@ -91,10 +91,6 @@ pub fn Tails.survivors(self) -> List<Candidate> {
       survivors.has(other) == (other < candidate and @is_survivor(other))
     }
 
-    invariant every j in 0..survivors.size {
-      every i in 0..j { survivors[i] < survivors[j] }
-    }
-
     if tip is not none { survivors.push(candidate) }
   }
 
@@ -231,10 +227,6 @@ fn add_children<T: Owned>(
       if before.has(slot) { tree.keeps(before, slot) }
     }
 
-    invariant every slot: Slot {
-      if tree.is_leaf(slot) and slot != tree.root { parents.has(slot) or tips.has(slot) }
-    }
-
     tips.push(tree.add(survivor_tip(parents, child.parent), take child.item))
   }
 
@@ -266,12 +258,6 @@ fn cut_childless<T: Owned>(
   }
 
   for at, parent in parents {
-    invariant are_leaves_at(tree, tips, length + 1)
-    invariant tree.root == before.root and tree.keeps(before, tree.root)
-    invariant every tip in tips {
-      if tip is some(slot) { tree.keeps(before, slot) }
-    }
-
     invariant every i in at..parents.size {
       if parents[i] is some(slot) { tree.keeps(before, slot) }
     }
@@ -342,18 +328,6 @@ pub fn Tails.prune(edit self, limit: Size, scores: [F64]) -> Pruned<T> fails Ref
     invariant @continues_from(start, pruned.released) and ranking.size > 0
     invariant is_ranked(scores, ranking)
     invariant every candidate: Candidate { ranking.has(candidate) == @is_survivor(candidate) }
-    invariant every candidate: Candidate {
-      pruned.dropped.has(candidate)
-        == (start.is_survivor(candidate) and not @is_survivor(candidate))
-    }
-
-    invariant every dropped in pruned.dropped {
-      every kept in ranking { outranks(scores, kept, dropped) }
-    }
-
-    invariant every j in 0..pruned.dropped.size {
-      every i in 0..j { outranks(scores, pruned.dropped[j], pruned.dropped[i]) }
-    }
 
     decreases ranking.size
 

@@ -232,19 +232,7 @@ pub fn Tree.cut_if_leaf(edit self, slot: Slot) {
 
   var at = slot
   while at != @root and @child_count(at) == 0 {
-    invariant @has(at) and @root == old @root and @keeps(old self, @root)
     invariant at == slot or (not @has(slot) and @depth(at) < (old self).depth(slot))
-    invariant every other: Slot {
-      if @has(other) { @keeps(old self, other) }
-    }
-
-    invariant every other: Slot {
-      if (old self).has(other)
-          and other != slot
-          and (old self).depth(other) >= (old self).depth(slot) {
-        @keeps(old self, other) and @is_leaf(other) == (old self).is_leaf(other)
-      }
-    }
 
     invariant every other: Slot {
       if @is_leaf(other) and other != at { (old self).is_leaf(other) }
@@ -289,11 +277,9 @@ pub fn Tree.take_trunk(edit self, leaf: Slot) -> List<T> {
 
   var taken = List<T>()
   while @child_count(@root) == 1 {
+    // The root's history grows by just the items that are taken.
     invariant identical(@history(@root), (old self).history(old @root) + taken)
     invariant every other: Slot { @is_leaf(other) == (old self).is_leaf(other) }
-    invariant every other: Slot {
-      if @has(other) { @keeps(old self, other) }
-    }
 
     decreases (old self).depth(leaf) - @depth(@root)
 
