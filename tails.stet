@@ -71,7 +71,11 @@ pub fn Tails.released_count(self) -> Size {
 }
 
 // The number of items held. One that several survivors share counts once.
-pub fn Tails.stored_count(self) -> Size { @tree.size() }
+pub fn Tails.stored_count(self) -> Size {
+  claim result == @tree.size()
+
+  @tree.size()
+}
 
 pub fn Tails.is_survivor(self, candidate: Candidate) -> Bool {
   0 <= candidate < @tips.size and @tips[candidate] is not none
@@ -399,8 +403,8 @@ pub spec fn Tails.ancestor(self, survivor: Int, position: Int) -> Int {
   if 0 <= position < path.size - 1 { path[position + 1] } else { -1 }
 }
 
-// Whether this is an earlier state of the same generation, but for some dropped survivors and the
-// release of `items`.
+// Whether all that has changed since `before` is that some survivors were dropped, and `items` were
+// released.
 pub spec fn Tails.continues_from(self, before: Tails<T>, items: [T]) -> Bool {
   @length == before.length
     and @tips.size == before.tips.size
@@ -416,6 +420,7 @@ pub spec fn Tails.continues_from(self, before: Tails<T>, items: [T]) -> Bool {
     }
 }
 
+// The higher score wins, or in a tie the lower number.
 pub spec fn outranks(scores: [F64], a: Int, b: Int) -> Bool {
   0 <= a < scores.size
     and 0 <= b < scores.size
