@@ -6,8 +6,6 @@
 
 pub module
 
-must only panic explicitly
-
 part laws, proofs/tails
 
 import ./tree { Slot, Tree }

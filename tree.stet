@@ -1,5 +1,8 @@
 // A tree of items that grows at its leaves and is consumed from its root. Its nodes sit in one
 // list, and a removed node's slot is used again, so a steady turnover allocates nothing.
+//
+// Keep its functions `internal`. A `pub` one's `proved require` would be proved again in each
+// importer's release, for the importer's type of item, and a proof that wasn't found would stop it.
 
 part proofs/tree
 
@@ -44,7 +47,7 @@ pub type Tree<T: Owned> { nodes: List<Node<T>>, vacant: List<Slot>, pub readonly
   }
   claim @nodes.count(node => node.item is not none) + 1 + @vacant.size == @nodes.size
 
-pub fn Tree.new() -> Tree<T> {
+internal fn Tree.new() -> Tree<T> {
   claim result.is_leaf(result.root) and result.depth(result.root) == 0
   claim every slot: Slot { result.has(slot) == (slot == result.root) }
 
@@ -62,25 +65,25 @@ pub fn Tree.new() -> Tree<T> {
 }
 
 // The number of items in the tree.
-pub fn Tree.size(self) -> Size {
+internal fn Tree.size(self) -> Size {
   claim result == @nodes.count(node => node.item is not none)
 
   @nodes.size - @vacant.size - 1
 }
 
-pub fn Tree.depth(self, slot: Slot) -> Size {
+internal fn Tree.depth(self, slot: Slot) -> Size {
   require slot < @nodes.size
 
   @nodes[slot].depth
 }
 
-pub fn Tree.child_count(self, slot: Slot) -> Size {
+internal fn Tree.child_count(self, slot: Slot) -> Size {
   require slot < @nodes.size
 
   @nodes[slot].child_count
 }
 
-pub fn Tree.item(self, slot: Slot) -> read T {
+internal fn Tree.item(self, slot: Slot) -> read T {
   proved require @has(slot) and slot != @root
   claim identical(result, @history(slot)[@depth(slot) - 1])
 
@@ -88,7 +91,7 @@ pub fn Tree.item(self, slot: Slot) -> read T {
 }
 
 // Finds the node at `depth` on the way from the root down to a node, in logarithmic time.
-pub fn Tree.ancestor(self, slot: Slot, depth: Size) -> Slot {
+internal fn Tree.ancestor(self, slot: Slot, depth: Size) -> Slot {
   proved require @has(slot) and @depth(@root) < depth <= @depth(slot)
   claim result == @path(slot)[depth]
   claim @has(result) and @depth(result) == depth
@@ -110,7 +113,7 @@ pub fn Tree.ancestor(self, slot: Slot, depth: Size) -> Slot {
 
 // The depth of the last node that's on the way to both of two nodes, which have the same depth. It
 // takes logarithmic time.
-pub fn Tree.fork_depth(self, first: Slot, second: Slot) -> Size {
+internal fn Tree.fork_depth(self, first: Slot, second: Slot) -> Size {
   proved require @has(first) and @has(second) and @depth(first) == @depth(second)
   claim @depth(@root) <= result <= @depth(first)
   claim @path(first)[..result + 1] == @path(second)[..result + 1]
@@ -146,7 +149,7 @@ pub fn Tree.fork_depth(self, first: Slot, second: Slot) -> Size {
 }
 
 // Copies the items on the way from the root down to a node.
-pub fn Tree.items_down_to<T: Owned + Copy>(self, slot: Slot) -> List<T> {
+internal fn Tree.items_down_to<T: Owned + Copy>(self, slot: Slot) -> List<T> {
   proved require @has(slot)
   claim identical(@history(@root) + result, @history(slot))
 
@@ -164,7 +167,7 @@ pub fn Tree.items_down_to<T: Owned + Copy>(self, slot: Slot) -> List<T> {
 }
 
 // Adds a leaf under `parent`.
-pub fn Tree.add(edit self, parent: Slot, take item: T) -> Slot {
+internal fn Tree.add(edit self, parent: Slot, take item: T) -> Slot {
   proved require @has(parent)
   claim @root == old @root and not (old self).has(result) and @is_leaf(result)
   claim @depth(result) == (old self).depth(parent) + 1
@@ -195,7 +198,7 @@ pub fn Tree.add(edit self, parent: Slot, take item: T) -> Slot {
   slot
 }
 
-pub fn too_deep() -> never { panic("a history can't have more than 2^56 items") }
+internal fn too_deep() -> never { panic("a history can't have more than 2^56 items") }
 
 // Two jumps in a row of the same length are merged into one, which gives lengths of 1, 3, 7 and so
 // on. These are the skew-binary jumps of Myers's "An applicative random-access stack".
@@ -215,7 +218,7 @@ fn Tree.jump_for_child_of(self, parent: Slot) -> Jump {
 
 // If the node is a leaf, removes it and each ancestor that this leaves childless, short of the
 // root.
-pub fn Tree.cut_if_leaf(edit self, slot: Slot) {
+internal fn Tree.cut_if_leaf(edit self, slot: Slot) {
   proved require @has(slot)
   claim @root == old @root and @keeps(old self, @root)
   claim every other: Slot {
@@ -266,7 +269,7 @@ fn Tree.remove_leaf(edit self, leaf: Slot) -> Slot {
 
 // Moves the root down for as long as it has just one child, and returns the items on the way. Nodes
 // have no links to their children, so the way is found from `leaf`, which can be any leaf.
-pub fn Tree.take_trunk(edit self, leaf: Slot) -> List<T> {
+internal fn Tree.take_trunk(edit self, leaf: Slot) -> List<T> {
   proved require @is_leaf(leaf)
   claim @child_count(@root) != 1
   claim identical(@history(@root), (old self).history(old @root) + result)
@@ -307,26 +310,28 @@ fn Tree.move_root_to(edit self, child: Slot) -> T {
 // The claims are written in terms of these definitions, which are never compiled.
 
 // Whether a slot holds a node, which may be the root.
-pub spec fn Tree.has(self, slot: Int) -> Bool { is_node(@nodes, @root, slot) }
+internal spec fn Tree.has(self, slot: Int) -> Bool { is_node(@nodes, @root, slot) }
 
-pub spec fn Tree.has_item(self, slot: Int) -> Bool {
+internal spec fn Tree.has_item(self, slot: Int) -> Bool {
   0 <= slot < @nodes.size and @nodes[slot].item is not none
 }
 
-pub spec fn Tree.is_leaf(self, slot: Int) -> Bool { @has(slot) and @nodes[slot].child_count == 0 }
+internal spec fn Tree.is_leaf(self, slot: Int) -> Bool {
+  @has(slot) and @nodes[slot].child_count == 0
+}
 
 // The slots of a node's ancestors by depth, from the first root to the node itself.
-pub spec fn Tree.path(self, slot: Int) -> [Slot] {
+internal spec fn Tree.path(self, slot: Int) -> [Slot] {
   if 0 <= slot < @nodes.size { @nodes[slot].path } else { [] }
 }
 
 // The items on the way from the first root to a node, including those that have been taken.
-pub spec fn Tree.history(self, slot: Int) -> [T] {
+internal spec fn Tree.history(self, slot: Int) -> [T] {
   if 0 <= slot < @nodes.size { @nodes[slot].history } else { [] }
 }
 
 // Whether a node of an earlier tree is still in this one, with the same past.
-pub spec fn Tree.keeps(self, before: Tree<T>, slot: Int) -> Bool {
+internal spec fn Tree.keeps(self, before: Tree<T>, slot: Int) -> Bool {
   before.has(slot)
     and @has(slot)
     and @nodes[slot].depth == before.nodes[slot].depth

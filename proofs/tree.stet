@@ -1,7 +1,7 @@
 part of tree
 
 // From the root down, a node's path leads through nodes that are still in the tree.
-pub proof fn on_path<T: Owned>(tree: Tree<T>, slot: Slot, depth: Int) {
+internal proof fn on_path<T: Owned>(tree: Tree<T>, slot: Slot, depth: Int) {
   require tree.has(slot), tree.depth(tree.root) <= depth <= tree.depth(slot)
   decreases tree.depth(slot)
 
@@ -27,7 +27,7 @@ proof fn stay_apart<T: Owned>(tree: Tree<T>, a: Slot, b: Slot, parted: Int) {
 }
 
 // Every node is a leaf or has one below it.
-pub spec fn leaf_below<T: Owned>(tree: Tree<T>, slot: Slot) -> Slot {
+internal spec fn leaf_below<T: Owned>(tree: Tree<T>, slot: Slot) -> Slot {
   require tree.has(slot)
   decreases (1 << 56) - tree.nodes[slot].depth
 
@@ -41,7 +41,7 @@ pub spec fn leaf_below<T: Owned>(tree: Tree<T>, slot: Slot) -> Slot {
 }
 
 // If the root has several children, each of them has a sibling.
-pub spec fn sibling_of<T: Owned>(tree: Tree<T>, child: Slot) -> Slot {
+internal spec fn sibling_of<T: Owned>(tree: Tree<T>, child: Slot) -> Slot {
   require tree.has(child), tree.depth(child) == tree.depth(tree.root) + 1
   require tree.child_count(tree.root) != 1
 
