@@ -54,7 +54,7 @@ Here n is the length of a tail.
 - A call is refused in just the cases above, and then changes nothing.
 - `advance`, `prune`, `get`, `tail` and `parting` always end, and don't panic unless memory runs out or a history passes 2^56 items.
 
-The proofs are checked with Int items, and rely on the standard library. The code never looks inside an item, but a proof of your own that needs these claims for Text items won't go through yet. The claims are in tails.stet and laws.stet.
+The claims are in tails.stet and laws.stet, and rely on the standard library. Stet proves generic code for one type at a time, so proved.stet has them proved for five kinds of item: an Int, a Text, an optional, a record that holds a float and a list, and an item that can't be copied. For any other type, they're proved when a claim of your own needs them.
 
 ## What's only tested
-Other types of item, which `Refusal` a call fails with, and the reuse of slots are only tested. So is speed: test/scale.stet runs a million generations that never settle, and generations of a million candidates. tests/model.tests also compares every call with a model that keeps a whole copy of each history.
+Which `Refusal` a call fails with, and the reuse of slots are only tested. So is speed: test/scale.stet runs a million generations that never settle, and generations of a million candidates. tests/model.tests also compares every call with a model that keeps a whole copy of each history.

@@ -81,6 +81,14 @@ test "items that can't be copied are moved in and out" {
   expect released.size == 1 and released[0].number == 7
 }
 
+test "an item that's none is stored, read and released like any other" {
+  var tails = Tails<Int?>.new()
+  _ = tails.advance([Child { parent: 0, item: none }, Child { parent: 0, item: 1 }])
+  expect tails.stored_count() == 2 and tails.tail(0) == [none]
+  expect tails.get(0, 0) is some(none) and tails.get(0, 1) is none
+  expect tails.advance([Child { parent: 0, item: 2 }]) == [none, 2]
+}
+
 // The survivors are "a c", "b d" and "a e".
 fn three_survivors() -> Tails<Text> {
   var tails = Tails<Text>.new()

@@ -13,6 +13,10 @@ pub type Slot = Size
 // root may have been used again.
 type Jump { slot: Slot, depth: Size }
 
+// An item as a proof remembers it. A proof's own texts and lists have no size limit, so it couldn't
+// take a bare Text for one that code can hold. Inside a record, an item keeps code's limits.
+type Entry<T: Owned> { item: T }
+
 type Node<T: Owned> {
   item: T?,     // The root and the vacant slots have none.
   depth: Size,  // This is counted from the first root, so it never changes.
@@ -22,7 +26,7 @@ type Node<T: Owned> {
 
   // For proofs: the slot at each depth from the first root to this node, and the items on the way.
   path: ProofOnly<List<Slot>>,
-  history: ProofOnly<List<T>>,
+  history: ProofOnly<List<Entry<T>>>,
 }
 
 pub type Tree<T: Owned> { nodes: List<Node<T>>, vacant: List<Slot>, pub readonly root: Slot }
@@ -185,7 +189,7 @@ internal fn Tree.add(edit self, parent: Slot, take item: T) -> Slot {
   slot = @vacant.pop() else @nodes.size
   node = Node<T> {
     path: proof_only(@nodes[parent].path + [slot]),
-    history: proof_only(@nodes[parent].history + [item]),
+    history: proof_only(@nodes[parent].history + [Entry { item }]),
     item,
     depth: Size.of(@nodes[parent].depth + 1) else too_deep(),
     parent,
@@ -327,7 +331,7 @@ internal spec fn Tree.path(self, slot: Int) -> [Slot] {
 
 // The items on the way from the first root to a node, including those that have been taken.
 internal spec fn Tree.history(self, slot: Int) -> [T] {
-  if 0 <= slot < @nodes.size { @nodes[slot].history } else { [] }
+  if 0 <= slot < @nodes.size { @nodes[slot].history.map(entry => entry.item) } else { [] }
 }
 
 // Whether a node of an earlier tree is still in this one, with the same past.
@@ -356,7 +360,7 @@ spec fn extends<T: Owned>(node: Node<T>, slot: Slot, parent: Node<T>) -> Bool {
     and node.jump.depth < node.depth
     and node.path == parent.path + [slot]
     and node.item is some(item)
-    and identical(node.history, parent.history + [item])
+    and identical(node.history, parent.history + [Entry { item }])
 }
 
 spec fn count_children<T: Owned>(nodes: [Node<T>], slot: Int) -> Int {
