@@ -58,3 +58,5 @@ The claims are in tails.stet and laws.stet, and rely on the standard library. St
 
 ## What's only tested
 Which `Refusal` a call fails with, and the reuse of slots are only tested. So is speed: test/scale.stet runs a million generations that never settle, and generations of a million candidates. tests/model.tests also compares every call with a model that keeps a whole copy of each history.
+
+test/importers.sh adds the package to a new project, and releases and runs the example above. It does the same for a program with Text, record and uncopyable items, which also proves a claim of its own from the package's.
