@@ -15,6 +15,8 @@
 5. Forced pruning names every candidate that it drops, and no other.
 6. Forced pruning meets the limit, drops the weakest first, and always leaves a survivor.
 7. A call that's refused changes nothing.
+8. A search that prunes after each step needs at most the limit, plus its largest generation, plus
+   one slots.
 
 ## Other rules
 - Pruning checks its scores even when the limit is already met, so a bad call shows up at once.

@@ -43,7 +43,7 @@ Here n is the length of a tail.
 - A candidate's number lasts until the next `advance`, which gives it to someone else. Pruning doesn't renumber.
 - Agreement is by descent. Two children that add equal items are still different ancestors.
 - A call fails with a `Refusal` if it names a candidate that isn't a survivor, if a step has no children, or if the scores are too few, too many or NaN for a survivor.
-- A freed item is dropped at once, and its slot is used again. The list of slots doesn't shrink. If you prune after each step, it needs at most the limit, plus one generation, plus one.
+- A freed item is dropped at once, and its slot is used again. The list of slots doesn't shrink. If you prune after each step, it needs at most the limit, plus the largest generation, plus one.
 
 ## What's proved
 - A child's history is its parent's plus its item, and pruning leaves the histories of those it keeps alone. All that the calls have released, joined to a survivor's `tail`, is its history, and `get` reads from that history.
@@ -51,12 +51,13 @@ Here n is the length of a tail.
 - The stored items are exactly the unreleased ancestors of survivors, each stored once.
 - `parting` returns the first position at which the two have different ancestors.
 - Pruning names every candidate that it drops, and no other. It drops the weakest first, meets the limit, stops once it has, and always leaves a survivor.
+- A step fills the vacant slots before it makes new ones, and pruning makes none. So a search that prunes after each step stays within the number of slots given above.
 - A call is refused in just the cases above, and then changes nothing.
 - `advance`, `prune`, `get`, `tail` and `parting` always end, and don't panic unless memory runs out or a history passes 2^56 items.
 
-The claims are in tails.stet and laws.stet, and rely on the standard library. Stet proves generic code for one type at a time, so proved.stet has them proved for five kinds of item: an Int, a Text, an optional, a record that holds a float and a list, and an item that can't be copied. For any other type, they're proved when a claim of your own needs them.
+The claims are in tails.stet, laws.stet and proved.stet, and rely on the standard library. Stet proves generic code for one type at a time, so proved.stet has them proved for five kinds of item: an Int, a Text, an optional, a record that holds a float and a list, and an item that can't be copied. For any other type, they're proved when a claim of your own needs them.
 
 ## What's only tested
-Which `Refusal` a call fails with, and the reuse of slots are only tested. So is speed: test/scale.stet runs a million generations that never settle, and generations of a million candidates. tests/model.tests also compares every call with a model that keeps a whole copy of each history.
+Which `Refusal` a call fails with is only tested. So is speed: test/scale.stet runs a million generations that never settle, and generations of a million candidates. tests/model.tests also compares every call with a model that keeps a whole copy of each history.
 
 test/importers.sh adds the package to a new project, and releases and runs the example above. It does the same for a program with Text, record and uncopyable items, which also proves a claim of its own from the package's.

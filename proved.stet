@@ -1,38 +1,69 @@
-// A generic function is proved just for the types that the package gives it. This file gives every
-// call and law one type of each kind, so that their claims are proved for all of those.
+// The rules about a whole search, which are proved of a function that makes the real calls.
+//
+// A generic function is proved just for the types that the package gives it. So this file also
+// gives every call and law one type of each kind.
 import ./tails { Candidate, Child, Tails }
+
+pub data Generation<T: Owned> { children: List<Child<T>>, scores: List<F64> }
+
+// `settled` has each item that a call returned as released.
+type Search<T: Owned> { population: Tails<T>, settled: List<T> }
+
+// Prunes after each step, as a beam search does.
+fn search<T: Owned>(take generations: List<Generation<T>>, limit: Size) -> Search<T> {
+  spec given = old generations
+
+  claim if succeeds { identical(result.settled, result.population.released()) }
+  claim if succeeds { result.population.slot_count() <= limit + widest(given) + 1 }
+
+  var population = Tails<T>.new(), settled = List<T>()
+  for generation in take generations {
+    invariant identical(settled, population.released())
+    invariant population.stored_count() <= limit
+    invariant population.slot_count() <= limit + widest(given) + 1
+
+    settled.append(population.advance(take generation.children))
+    pruned = population.prune(limit, generation.scores)
+    settled.append(take pruned.released)
+  }
+
+  Search { population, settled }
+}
+
+// The number of children in the largest generation.
+spec fn widest<T: Owned>(generations: [Generation<T>]) -> Int {
+  generations.map(generation => generation.children.size).max() else 0
+}
 
 // A weight can be NaN, so a claim that compared items with `==` would be false for these.
 pub data Reading { label: Text, weight: F64, samples: List<Int> }
 
 pub unique type Ticket { holder: Text }
 
-pub fn use_ints(take children: List<Child<Int>>, scores: [F64]) -> List<Int> {
-  use_every_call(children, scores).tail(0)
+pub fn use_ints(take generations: List<Generation<Int>>, limit: Size) -> List<Int> {
+  use_every_call(generations, limit).tail(0)
 }
 
-pub fn use_texts(take children: List<Child<Text>>, scores: [F64]) -> List<Text> {
-  use_every_call(children, scores).tail(0)
+pub fn use_texts(take generations: List<Generation<Text>>, limit: Size) -> List<Text> {
+  use_every_call(generations, limit).tail(0)
 }
 
-pub fn use_records(take children: List<Child<Reading>>, scores: [F64]) -> List<Reading> {
-  use_every_call(children, scores).tail(0)
+pub fn use_records(take generations: List<Generation<Reading>>, limit: Size) -> List<Reading> {
+  use_every_call(generations, limit).tail(0)
 }
 
 // An item that's none mustn't be taken for a vacant slot.
-pub fn use_optionals(take children: List<Child<Text?>>, scores: [F64]) -> List<Text?> {
-  use_every_call(children, scores).tail(0)
+pub fn use_optionals(take generations: List<Generation<Text?>>, limit: Size) -> List<Text?> {
+  use_every_call(generations, limit).tail(0)
 }
 
 // An item that can't be copied has no `tail`.
-pub fn use_tickets(take children: List<Child<Ticket>>, scores: [F64]) -> Tails<Ticket> {
-  use_every_call(children, scores)
+pub fn use_tickets(take generations: List<Generation<Ticket>>, limit: Size) -> Tails<Ticket> {
+  use_every_call(generations, limit)
 }
 
-fn use_every_call<T: Owned>(take children: List<Child<T>>, scores: [F64]) -> Tails<T> {
-  var population = Tails<T>.new()
-  _ = population.advance(children)
-  _ = population.prune(1, scores)
+fn use_every_call<T: Owned>(take generations: List<Generation<T>>, limit: Size) -> Tails<T> {
+  Search { population, .. } = search(generations, limit)
   survivor = population.survivors()[0]
   _ = population.get(survivor, population.parting(survivor, 0))
   proof use_every_law(population, survivor)

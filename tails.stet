@@ -56,6 +56,7 @@ pub type Tails<T: Owned> {
 pub fn Tails.new() -> Tails<T> {
   claim every candidate: Candidate { result.is_survivor(candidate) == (candidate == 0) }
   claim result.length == 0 and result.history(0).size == 0 and result.released().size == 0
+  claim result.stored_count() == 0 and result.slot_count() == 1
 
   tree = Tree<T>.new()
   Tails { tips: [tree.root], tree, length: 0 }
@@ -176,6 +177,11 @@ pub fn Tails.advance(edit self, take children: List<Child<T>>) -> List<T> fails 
     }
   }
 
+  // The children are added before anything is freed, and they fill the vacant slots first.
+  claim if succeeds {
+    @slot_count() == max(before.slot_count(), before.stored_count() + given.size + 1)
+  }
+
   if children.is_empty() { fail :no_children }
   for child in children {
     if not @is_survivor(child.parent) { fail :not_a_survivor(child.parent) }
@@ -206,6 +212,7 @@ fn add_children<T: Owned>(
   claim result.size == given.size
     and are_leaves_at(tree, result, length + 1)
     and are_distinct(result)
+  claim tree.slot_count() == max(before.slot_count(), before.size() + given.size + 1)
   claim every number, child in given {
     continues(tree, result[number], before, parents[child.parent], child.item)
   }
@@ -221,6 +228,8 @@ fn add_children<T: Owned>(
   var tips = List<Slot?>()
   for at, child in take children {
     invariant tips.size == at and are_leaves_at(tree, tips, length + 1) and are_distinct(tips)
+    invariant tree.size() == before.size() + at
+    invariant tree.slot_count() == max(before.slot_count(), tree.size() + 1)
     invariant every number in 0..at {
       continues(tree, tips[number], before, parents[given[number].parent], given[number].item)
     }
@@ -255,6 +264,7 @@ fn cut_childless<T: Owned>(
 
   claim are_leaves_at(tree, tips, length + 1) and has_every_leaf(tree, tips)
   claim tree.root == before.root and tree.keeps(before, tree.root)
+  claim tree.slot_count() == before.slot_count()
   claim every tip in tips {
     if tip is some(slot) { tree.keeps(before, slot) }
   }
@@ -394,6 +404,9 @@ pub spec fn Tails.released(self) -> [T] { @tree.history(@tree.root) }
 // A survivor's full history, which is each item that it and its ancestors were given.
 pub spec fn Tails.history(self, survivor: Int) -> [T] { @tree.history(slot_of(@tips, survivor)) }
 
+// The number of slots that it has made. One holds no item, and marks where the tails start.
+pub spec fn Tails.slot_count(self) -> Int { @tree.slot_count() }
+
 // Identifies the ancestor that added a survivor's item at `position`, among those of its
 // generation.
 pub spec fn Tails.ancestor(self, survivor: Int, position: Int) -> Int {
@@ -406,6 +419,7 @@ pub spec fn Tails.ancestor(self, survivor: Int, position: Int) -> Int {
 pub spec fn Tails.continues_from(self, before: Tails<T>, items: [T]) -> Bool {
   @length == before.length
     and @tips.size == before.tips.size
+    and @slot_count() == before.slot_count()
     and identical(@released(), before.released() + items)
     and every candidate in 0..@tips.size {
       if @is_survivor(candidate) {

@@ -53,6 +53,7 @@ pub type Tree<T: Owned> { nodes: List<Node<T>>, vacant: List<Slot>, pub readonly
 
 internal fn Tree.new() -> Tree<T> {
   claim result.is_leaf(result.root) and result.depth(result.root) == 0
+  claim result.size() == 0 and result.slot_count() == 1
   claim every slot: Slot { result.has(slot) == (slot == result.root) }
 
   root = Node<T> {
@@ -174,6 +175,8 @@ internal fn Tree.items_down_to<T: Owned + Copy>(self, slot: Slot) -> List<T> {
 internal fn Tree.add(edit self, parent: Slot, take item: T) -> Slot {
   proved require @has(parent)
   claim @root == old @root and not (old self).has(result) and @is_leaf(result)
+  claim @size() == (old self).size() + 1
+  claim @slot_count() == max((old self).slot_count(), @size() + 1)
   claim @depth(result) == (old self).depth(parent) + 1
   claim @path(result) == (old self).path(parent) + [result]
   claim identical(@history(result), (old self).history(parent) + [old item])
@@ -225,6 +228,7 @@ fn Tree.jump_for_child_of(self, parent: Slot) -> Jump {
 internal fn Tree.cut_if_leaf(edit self, slot: Slot) {
   proved require @has(slot)
   claim @root == old @root and @keeps(old self, @root)
+  claim @slot_count() == (old self).slot_count()
   claim every other: Slot {
     if (old self).has(other)
         and other != slot
@@ -255,6 +259,7 @@ internal fn Tree.cut_if_leaf(edit self, slot: Slot) {
 fn Tree.remove_leaf(edit self, leaf: Slot) -> Slot {
   proved require @has(leaf) and leaf != @root and @child_count(leaf) == 0
   claim @root == old @root and not @has(leaf)
+  claim @slot_count() == (old self).slot_count()
   claim @has(result) and @depth(result) < (old self).depth(leaf)
   claim every other: Slot {
     if other != leaf and (@has(other) or (old self).has(other)) { @keeps(old self, other) }
@@ -276,6 +281,7 @@ fn Tree.remove_leaf(edit self, leaf: Slot) -> Slot {
 internal fn Tree.take_trunk(edit self, leaf: Slot) -> List<T> {
   proved require @is_leaf(leaf)
   claim @child_count(@root) != 1
+  claim @slot_count() == (old self).slot_count()
   claim identical(@history(@root), (old self).history(old @root) + result)
   claim every other: Slot { @is_leaf(other) == (old self).is_leaf(other) }
   claim every other: Slot {
@@ -301,6 +307,7 @@ internal fn Tree.take_trunk(edit self, leaf: Slot) -> List<T> {
 fn Tree.move_root_to(edit self, child: Slot) -> T {
   proved require @has(child) and @depth(child) == @depth(@root) + 1 and @child_count(@root) == 1
   claim @root == child and identical(@history(child), (old self).history(old @root) + [result])
+  claim @slot_count() == (old self).slot_count()
   claim every other: Slot { @is_leaf(other) == (old self).is_leaf(other) }
   claim every other: Slot {
     if @has(other) { @keeps(old self, other) }
@@ -312,6 +319,9 @@ fn Tree.move_root_to(edit self, child: Slot) -> T {
 }
 
 // The claims are written in terms of these definitions, which are never compiled.
+
+// The number of slots, whether they're in use or vacant.
+internal spec fn Tree.slot_count(self) -> Int { @nodes.size }
 
 // Whether a slot holds a node, which may be the root.
 internal spec fn Tree.has(self, slot: Int) -> Bool { is_node(@nodes, @root, slot) }
