@@ -58,6 +58,6 @@ Here n is the length of a tail.
 The claims are in tails.stet, laws.stet and proved.stet, and rely on the standard library. Stet proves generic code for one type at a time, so proved.stet has them proved for five kinds of item: an Int, a Text, an optional, a record that holds a float and a list, and an item that can't be copied. For any other type, they're proved when a claim of your own needs them.
 
 ## What's only tested
-Which `Refusal` a call fails with is only tested. So is speed: test/scale.stet runs a million generations that never settle, and generations of a million candidates. tests/model.tests also compares every call with a model that keeps a whole copy of each history.
+Which `Refusal` a call fails with is only tested. So is speed: test/scale.stet runs a million generations that never settle, reads long tails while the released prefix grows under them, and runs generations of a million candidates. tests/model.tests also compares every call with a model that keeps a whole copy of each history.
 
 test/importers.sh adds the package to a new project, and releases and runs the example above. It does the same for a program with Text, record and uncopyable items, which also proves a claim of its own from the package's.

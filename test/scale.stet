@@ -31,6 +31,38 @@ fn deep(generations: Size) {
   )
 }
 
+// Survivor 0 is the main line. Every `stride` steps, the oldest of its rivals dies and a new one
+// forks off. So the tails stay about `rivals * stride` long, while the released prefix grows under
+// them and the slots that their jumps point to are used again.
+fn sliding(rivals: Size, stride: Size, generations: Size) {
+  var tails = Tails<(Int, Int)>.new(), rng = random.new(1), released_count = 0
+  var forked_at = List.filled(rivals + 1, 0)
+  for position in 0..generations {
+    if position % stride == 0 { forked_at[position / stride % rivals + 1] = position }
+    children = List.filled_by(rivals + 1, number => {
+      parent = if forked_at[number] == position { 0 } else { number }
+      Child { parent, item: (number, position) }
+    })
+
+    for item in tails.advance(children) {
+      verify(item == (0, released_count), "the main line is released in order")
+      released_count += 1
+    }
+
+    verify(released_count == forked_at[1..].min(), "it's released as far as the oldest fork")
+    verify(tails.get(0, released_count - 1) is none, "a released item can't be read")
+    for rival in 1..=rivals {
+      verify(tails.parting(0, rival) == forked_at[rival], "a rival parts where it forked")
+      for at in [released_count, released_count + rng.below(tails.length - released_count)] {
+        owner = if at < forked_at[rival] { 0 } else { rival }
+        verify(tails.get(rival, at) == (owner, at), "each position reads back")
+      }
+    }
+  }
+
+  verify(released_count > generations / 2, "the released prefix kept growing")
+}
+
 // A particle filter that picks parents at random, under a limit.
 fn wide(width: Size, generations: Size, limit: Size) {
   var tails = Tails<Int>.new(), rng = random.new(1), released = List<Int>()
@@ -61,6 +93,8 @@ fn timed<E>(name: Str, run: fn() fails E) fails E {
 
 fn main() {
   timed("a million generations that don't settle", () => deep(1_000_000))
+  timed("a tail of 200,000, released in pieces", () => sliding(4, 50_001, 500_000))
+  timed("a tail of 500, released at every step", () => sliding(500, 1, 2000))
   timed("1,000 wide for 10,000 generations", () => wide(1000, 10_000, 1_000_000))
   timed("the same, under a tight limit", () => wide(1000, 10_000, 5000))
   timed("a million wide for 5 generations", () => wide(1_000_000, 5, 1_500_000))
