@@ -37,7 +37,7 @@ demo/main.stet is a whole beam search, which `stet build demo/main.stet -o tmp/d
 | `survivors()` | Lists the candidates that pruning hasn't dropped. | Constant for each candidate |
 | `is_survivor(candidate)`, `length`, `released_count()`, `stored_count()` | Report the state. | Constant |
 
-Here n is the length of a tail.
+For `tail`, n is the tail's length. In log n, it's the longest that the tails have been, however much has been released.
 
 - `advance` and `prune` each return a released item just once, so keep what both return.
 - A candidate's number lasts until the next `advance`, which gives it to someone else. Pruning doesn't renumber.
@@ -52,6 +52,7 @@ Here n is the length of a tail.
 - `parting` returns the first position at which the two have different ancestors.
 - Pruning names every candidate that it drops, and no other. It drops the weakest first, meets the limit, stops once it has, and always leaves a survivor.
 - A step fills the vacant slots before it makes new ones, and pruning makes none. So a search that prunes after each step stays within the number of slots given above.
+- `get` makes at most 3b + 3 moves through the tree, where b is the number of binary digits in the longest that the tails have been. That's 63 moves for a tail of a million.
 - A call is refused in just the cases above, and then changes nothing.
 - `advance`, `prune`, `get`, `tail` and `parting` always end, and don't panic unless memory runs out or a history passes 2^56 items.
 

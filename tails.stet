@@ -8,6 +8,8 @@ pub module
 
 part laws, proofs/tails
 
+import cost
+import ./jumps { are_skewed, bits, next_jump, searches_are_short, stay_skewed }
 import ./tree { Slot, Tree }
 
 // A candidate's number in the newest generation, which is its position in the list that `advance`
@@ -45,21 +47,28 @@ pub type Tails<T: Owned> {
   tree: Tree<T>,
   tips: List<Slot?>,          // Each candidate's last node, or none if it has been dropped.
   pub readonly length: Size,  // The number of items in each survivor's full history.
+
+  // For proofs: the depth to which each survivor's ancestors jump, which is the same for all of
+  // them, and the longest that the tails have been, counting items that the same step released.
+  jumps: ProofOnly<List<Int>>,
+  pub readonly longest_tail: ProofOnly<Size>,
 }
   claim any tip in @tips { tip is not none }
   claim are_leaves_at(@tree, @tips, @length) and are_distinct(@tips)
   // Nothing abandoned is kept, and nothing settled is held back.
   claim has_every_leaf(@tree, @tips)
   claim @tree.child_count(@tree.root) != 1
+  claim all_jump_by(@tree, @tips, @jumps)
+  claim are_skewed(@jumps, @tree.depth(@tree.root), @longest_tail)
 
 // Starts with one survivor, number 0, whose history is empty.
 pub fn Tails.new() -> Tails<T> {
   claim every candidate: Candidate { result.is_survivor(candidate) == (candidate == 0) }
   claim result.length == 0 and result.history(0).size == 0 and result.released().size == 0
-  claim result.stored_count() == 0 and result.slot_count() == 1
+  claim result.stored_count() == 0 and result.slot_count() == 1 and result.longest_tail == 0
 
   tree = Tree<T>.new()
-  Tails { tips: [tree.root], tree, length: 0 }
+  Tails { tips: [tree.root], tree, length: 0, jumps: proof_only([0]), longest_tail: proof_only(0) }
 }
 
 // The number of items released so far, which is the position at which every tail starts.
@@ -111,9 +120,11 @@ pub fn Tails.get(self, candidate: Candidate, position: Int) -> read T? fails Ref
   }
 
   claim if succeeds and result is some(item) { identical(item, @history(candidate)[position]) }
+  claim cost.steps() <= 3 * bits(@longest_tail) + 3
 
   tip = @tip(candidate)
   if not @released_count() <= position < @length { return none }
+  proof searches_are_short(@jumps, @released_count(), @longest_tail, @length, position + 1)
   @tree.item(@tree.ancestor(tip, position + 1))
 }
 
@@ -182,6 +193,10 @@ pub fn Tails.advance(edit self, take children: List<Child<T>>) -> List<T> fails 
     @slot_count() == max(before.slot_count(), before.stored_count() + given.size + 1)
   }
 
+  claim if succeeds {
+    @longest_tail == max(before.longest_tail, @length - before.released().size)
+  }
+
   if children.is_empty() { fail :no_children }
   for child in children {
     if not @is_survivor(child.parent) { fail :not_a_survivor(child.parent) }
@@ -191,6 +206,9 @@ pub fn Tails.advance(edit self, take children: List<Child<T>>) -> List<T> fails 
   cut_childless(edit @tree, @tips, proof_only(tips), proof_only(@length))
   @tips = tips
   @length += 1
+  @jumps = proof_only(before.jumps + [next_jump(before.jumps, before.released().size)])
+  @longest_tail = proof_only(max(@longest_tail, @length - before.released().size))
+  proof stay_skewed(before.jumps, @jumps, before.released().size, @longest_tail)
   @tree.take_trunk(survivor_tip(@tips, 0))
 }
 
@@ -418,6 +436,7 @@ pub spec fn Tails.ancestor(self, survivor: Int, position: Int) -> Int {
 // released.
 pub spec fn Tails.continues_from(self, before: Tails<T>, items: [T]) -> Bool {
   @length == before.length
+    and @longest_tail == before.longest_tail
     and @tips.size == before.tips.size
     and @slot_count() == before.slot_count()
     and identical(@released(), before.released() + items)
@@ -455,6 +474,12 @@ spec fn are_leaves_at<T: Owned>(tree: Tree<T>, tips: [Slot?], depth: Int) -> Boo
   }
 }
 
+spec fn all_jump_by<T: Owned>(tree: Tree<T>, tips: [Slot?], depths: [Int]) -> Bool {
+  every tip in tips {
+    if tip is some(slot) { tree.jumps(slot) == depths }
+  }
+}
+
 spec fn are_distinct(tips: [Slot?]) -> Bool {
   every j in 0..tips.size {
     every i in 0..j { tips[i] is none or tips[i] != tips[j] }
@@ -478,5 +503,6 @@ spec fn continues<T: Owned>(
   tip is some(slot)
     and parent is some(above)
     and tree.path(slot) == before.path(above) + [slot]
+    and tree.jumps(slot) == before.jumps_with_child(above)
     and identical(tree.history(slot), before.history(above) + [item])
 }

@@ -6,6 +6,9 @@
 
 part proofs/tree
 
+import cost
+import ./jumps { moves, next_jump }
+
 // A node's place in the list. It says nothing about the node once that has been removed.
 pub type Slot = Size
 
@@ -24,8 +27,10 @@ type Node<T: Owned> {
   jump: Jump,
   child_count: Size,
 
-  // For proofs: the slot at each depth from the first root to this node, and the items on the way.
+  // For proofs: the slot at each depth from the first root to this node, the depth that each of
+  // those jumps to, and the items on the way.
   path: ProofOnly<List<Slot>>,
+  jumps: ProofOnly<List<Int>>,
   history: ProofOnly<List<Entry<T>>>,
 }
 
@@ -63,6 +68,7 @@ internal fn Tree.new() -> Tree<T> {
     jump: Jump { slot: 0, depth: 0 },
     child_count: 0,
     path: proof_only([0]),
+    jumps: proof_only([0]),
     history: proof_only([]),
   }
 
@@ -101,11 +107,15 @@ internal fn Tree.ancestor(self, slot: Slot, depth: Size) -> Slot {
   claim result == @path(slot)[depth]
   claim @has(result) and @depth(result) == depth
   claim identical(@history(result), @history(slot)[..depth])
+  claim cost.steps() <= moves(@jumps(slot), @depth(slot), depth)
 
   proof on_path(self, slot, depth)
   var at = slot
   while @depth(at) > depth {
     invariant @has(at) and depth <= @depth(at) and @path(at)[depth] == @path(slot)[depth]
+    invariant @jumps(at) == @jumps(slot)[..@depth(at) + 1]
+    invariant cost.steps() + moves(@jumps(slot), @depth(at), depth)
+      <= moves(@jumps(slot), @depth(slot), depth)
     decreases @depth(at)
 
     node = @nodes[at]
@@ -179,6 +189,7 @@ internal fn Tree.add(edit self, parent: Slot, take item: T) -> Slot {
   claim @slot_count() == max((old self).slot_count(), @size() + 1)
   claim @depth(result) == (old self).depth(parent) + 1
   claim @path(result) == (old self).path(parent) + [result]
+  claim @jumps(result) == (old self).jumps_with_child(parent)
   claim identical(@history(result), (old self).history(parent) + [old item])
   claim every other: Slot {
     if (old self).has(other) { @keeps(old self, other) }
@@ -192,6 +203,7 @@ internal fn Tree.add(edit self, parent: Slot, take item: T) -> Slot {
   slot = @vacant.pop() else @nodes.size
   node = Node<T> {
     path: proof_only(@nodes[parent].path + [slot]),
+    jumps: proof_only(@nodes[parent].jumps + [jump.depth]),
     history: proof_only(@nodes[parent].history + [Entry { item }]),
     item,
     depth: Size.of(@nodes[parent].depth + 1) else too_deep(),
@@ -212,6 +224,7 @@ internal fn too_deep() -> never { panic("a history can't have more than 2^56 ite
 fn Tree.jump_for_child_of(self, parent: Slot) -> Jump {
   proved require @has(parent)
   claim result.depth <= @depth(parent) and result.slot == @path(parent)[result.depth]
+  claim result.depth == next_jump(@jumps(parent), @depth(@root))
 
   first = @nodes[parent].jump
   if first.depth > @depth(@root) {
@@ -339,6 +352,16 @@ internal spec fn Tree.path(self, slot: Int) -> [Slot] {
   if 0 <= slot < @nodes.size { @nodes[slot].path } else { [] }
 }
 
+// The depth to which each node on that path jumps.
+internal spec fn Tree.jumps(self, slot: Int) -> [Int] {
+  if 0 <= slot < @nodes.size { @nodes[slot].jumps } else { [] }
+}
+
+// What those would be for a child that was added now.
+internal spec fn Tree.jumps_with_child(self, slot: Int) -> [Int] {
+  @jumps(slot) + [next_jump(@jumps(slot), @depth(@root))]
+}
+
 // The items on the way from the first root to a node, including those that have been taken.
 internal spec fn Tree.history(self, slot: Int) -> [T] {
   if 0 <= slot < @nodes.size { @nodes[slot].history.map(entry => entry.item) } else { [] }
@@ -350,6 +373,7 @@ internal spec fn Tree.keeps(self, before: Tree<T>, slot: Int) -> Bool {
     and @has(slot)
     and @nodes[slot].depth == before.nodes[slot].depth
     and @path(slot) == before.path(slot)
+    and @jumps(slot) == before.jumps(slot)
     and identical(@history(slot), before.history(slot))
 }
 
@@ -361,6 +385,8 @@ spec fn fits_its_path<T: Owned>(node: Node<T>, slot: Int) -> Bool {
   node.path.size == node.depth + 1
     and node.history.size == node.depth
     and node.path[node.depth] == slot
+    and node.jumps.size == node.depth + 1
+    and node.jumps[node.depth] == node.jump.depth
     and node.jump.depth <= node.depth
     and node.path[node.jump.depth] == node.jump.slot
 }
@@ -369,6 +395,7 @@ spec fn extends<T: Owned>(node: Node<T>, slot: Slot, parent: Node<T>) -> Bool {
   node.depth == parent.depth + 1
     and node.jump.depth < node.depth
     and node.path == parent.path + [slot]
+    and node.jumps == parent.jumps + [node.jump.depth]
     and node.item is some(item)
     and identical(node.history, parent.history + [Entry { item }])
 }

@@ -9,6 +9,7 @@ internal proof fn on_path<T: Owned>(tree: Tree<T>, slot: Slot, depth: Int) {
 
   claim tree.has(above) and tree.depth(above) == depth
   claim tree.path(above) == tree.path(slot)[..depth + 1]
+  claim tree.jumps(above) == tree.jumps(slot)[..depth + 1]
   claim identical(tree.history(above), tree.history(slot)[..depth])
 
   if depth < tree.depth(slot) { on_path(tree, tree.nodes[slot].parent, depth) }
