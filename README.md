@@ -52,7 +52,7 @@ For `tail`, n is the tail's length. In log n, it's the longest that the tails ha
 - `parting` returns the first position at which the two have different ancestors.
 - Pruning names every candidate that it drops, and no other. It drops the weakest first, meets the limit, stops once it has, and always leaves a survivor.
 - A step fills the vacant slots before it makes new ones, and pruning makes none. So a search that prunes after each step stays within the number of slots given above.
-- `get` makes at most 3b + 3 moves through the tree, where b is the number of binary digits in the longest that the tails have been. That's 63 moves for a tail of a million.
+- `get` makes at most 3b + 3 moves through the tree, and `parting` at most one more, where b is the number of binary digits in the longest that the tails have been. That's 63 moves for a tail of a million.
 - A call is refused in just the cases above, and then changes nothing.
 - `advance`, `prune`, `get`, `tail` and `parting` always end, and don't panic unless memory runs out or a history passes 2^56 items.
 

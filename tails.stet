@@ -150,7 +150,11 @@ pub fn Tails.parting(self, first: Candidate, second: Candidate) -> Size fails Re
     }
   }
 
-  @tree.fork_depth(@tip(first), @tip(second))
+  claim cost.steps() <= 3 * bits(@longest_tail) + 4
+
+  shared = @tree.fork_depth(@tip(first), @tip(second))
+  proof searches_are_short(@jumps, @released_count(), @longest_tail, @length, shared + 1)
+  shared
 }
 
 // Replaces the survivors with `children`, which are numbered from 0 in the order given. A survivor

@@ -134,6 +134,12 @@ internal fn Tree.fork_depth(self, first: Slot, second: Slot) -> Size {
   claim @path(first)[..result + 1] == @path(second)[..result + 1]
   claim every depth in result + 1..=@depth(first) { @path(first)[depth] != @path(second)[depth] }
 
+  // If both jump alike, it's a search for the first nodes that differ, and then one more move.
+  claim if @jumps(first) == @jumps(second) {
+    cost.steps() <= moves(@jumps(first), @depth(first), result + 1) + 1
+  }
+
+  spec fork = fork_by_parents(self, first, second)
   var a = first, b = second
   while a != b {
     invariant @has(a) and @has(b) and @depth(a) == @depth(b) and @depth(a) <= @depth(first)
@@ -141,6 +147,14 @@ internal fn Tree.fork_depth(self, first: Slot, second: Slot) -> Size {
     invariant @path(b) == @path(second)[..@depth(a) + 1]
     invariant every depth in @depth(a) + 1..=@depth(first) {
       @path(first)[depth] != @path(second)[depth]
+    }
+
+    invariant fork <= @depth(a) and (a == b) == (@depth(a) == fork)
+    invariant @jumps(a) == @jumps(first)[..@depth(a) + 1]
+    invariant @jumps(b) == @jumps(second)[..@depth(a) + 1]
+    invariant if @jumps(first) == @jumps(second) {
+      cost.steps() + moves(@jumps(first), @depth(a), fork + 1)
+        <= moves(@jumps(first), @depth(first), fork + 1) + if a == b { 1 } else { 0 }
     }
 
     decreases @depth(a)

@@ -27,6 +27,20 @@ proof fn stay_apart<T: Owned>(tree: Tree<T>, a: Slot, b: Slot, parted: Int) {
   }
 }
 
+// The depth at which two nodes' paths fork, found one parent at a time.
+spec fn fork_by_parents<T: Owned>(tree: Tree<T>, a: Slot, b: Slot) -> Int {
+  require tree.has(a), tree.has(b), tree.depth(a) == tree.depth(b)
+  decreases tree.depth(a)
+
+  claim tree.depth(tree.root) <= result <= tree.depth(a)
+  claim every depth in 0..=tree.depth(a) {
+    (tree.path(a)[depth] == tree.path(b)[depth]) == (depth <= result)
+  }
+
+  if a == b { return tree.depth(a) }
+  fork_by_parents(tree, tree.nodes[a].parent, tree.nodes[b].parent)
+}
+
 // Every node is a leaf or has one below it.
 internal spec fn leaf_below<T: Owned>(tree: Tree<T>, slot: Slot) -> Slot {
   require tree.has(slot)
