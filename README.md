@@ -53,12 +53,12 @@ For `tail`, n is the tail's length. In log n, it's the longest that the tails ha
 - Pruning names every candidate that it drops, and no other. It drops the weakest first, meets the limit, stops once it has, and always leaves a survivor.
 - A step fills the vacant slots before it makes new ones, and pruning makes none. So a search that prunes after each step stays within the number of slots given above.
 - `get` makes at most 3b + 3 moves through the tree, and `parting` at most one more, where b is the number of binary digits in the longest that the tails have been. That's 63 moves for a tail of a million.
-- A call is refused in just the cases above, and then changes nothing.
+- A call is refused in just the cases above, and then changes nothing. Its `Refusal` gives a true reason, and any candidate that it names is one at fault.
 - `advance`, `prune`, `get`, `tail` and `parting` always end, and don't panic unless memory runs out or a history passes 2^56 items.
 
 The claims are in tails.stet, laws.stet and proved.stet, and rely on the standard library. Stet proves generic code for one type at a time, so proved.stet has them proved for five kinds of item: an Int, a Text, an optional, a record that holds a float and a list, and an item that can't be copied. For any other type, they're proved when a claim of your own needs them.
 
 ## What's only tested
-Which `Refusal` a call fails with is only tested. So is speed: test/scale.stet runs a million generations that never settle, reads long tails while the released prefix grows under them, and runs generations of a million candidates. tests/model.tests also compares every call with a model that keeps a whole copy of each history.
+The wording of a `Refusal` is only tested. So is the speed of the calls other than `get` and `parting`. test/scale.stet runs a million generations that never settle, reads long tails while the released prefix grows under them, and runs generations of a million candidates. tests/model.tests also compares every call with a model that keeps a whole copy of each history.
 
 test/importers.sh adds the package to a new project, and releases and runs the example above. It does the same for a program with Text, record and uncopyable items, which also proves a claim of its own from the package's.

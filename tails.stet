@@ -115,6 +115,7 @@ pub fn Tails.get(self, candidate: Candidate, position: Int) -> read T? fails Ref
   claim never panics
   claim terminates
   claim fails == not @is_survivor(candidate)
+  claim if fails { fails :not_a_survivor(named) and named == candidate }
   claim if succeeds {
     (result is not none) == (@released().size <= position < @length)
   }
@@ -133,6 +134,7 @@ pub fn Tails.tail<T: Owned + Copy>(self, candidate: Candidate) -> List<T> fails 
   claim never panics
   claim terminates
   claim fails == not @is_survivor(candidate)
+  claim if fails { fails :not_a_survivor(named) and named == candidate }
   claim if succeeds { identical(@released() + result, @history(candidate)) }
 
   @tree.items_down_to(@tip(candidate))
@@ -144,6 +146,10 @@ pub fn Tails.parting(self, first: Candidate, second: Candidate) -> Size fails Re
   claim never panics
   claim terminates
   claim succeeds == (@is_survivor(first) and @is_survivor(second))
+  claim if fails {
+    fails :not_a_survivor(named) and (named == first or named == second) and not @is_survivor(named)
+  }
+
   claim if succeeds {
     result <= @length and every position in 0..@length {
       (@ancestor(first, position) == @ancestor(second, position)) == (position < result)
@@ -168,6 +174,13 @@ pub fn Tails.advance(edit self, take children: List<Child<T>>) -> List<T> fails 
   claim terminates
   claim succeeds == (given.size > 0 and every child in given { before.is_survivor(child.parent) })
   claim if fails { identical(self, before) }
+  claim if given.size == 0 { fails :no_children }
+  claim if fails and given.size > 0 {
+    fails :not_a_survivor(named)
+      and not before.is_survivor(named)
+      and any child in given { child.parent == named }
+  }
+
   claim if succeeds {
     @length == before.length + 1 and identical(@released(), before.released() + result)
   }
@@ -318,6 +331,11 @@ pub fn Tails.prune(edit self, limit: Size, scores: [F64]) -> Pruned<T> fails Ref
     == (scores.size == start.tips.size and every candidate, score in scores {
       not (start.is_survivor(candidate) and score.is_nan())
     })
+
+  claim if scores.size != start.tips.size { fails :wrong_score_count }
+  claim if fails and scores.size == start.tips.size {
+    fails :nan_score(named) and start.is_survivor(named) and scores[named].is_nan()
+  }
 
   claim if fails or start.stored_count() <= limit { identical(self, start) }
   claim if succeeds {
