@@ -50,7 +50,7 @@ For `tail`, n is the tail's length. In log n, it's the longest that the tails ha
 - An item is released only once all the survivors descend from it, and by the very call that makes that so.
 - The stored items are exactly the unreleased ancestors of survivors, each stored once.
 - `parting` returns the first position at which the two have different ancestors.
-- Pruning names every candidate that it drops, and no other. It drops the weakest first, meets the limit, stops once it has, and always leaves a survivor.
+- Pruning names every candidate that it drops, and no other. It drops the weakest first, meets the limit, stops once it has, and never drops the best. With a limit of 0, the best's whole history is released.
 - A step fills the vacant slots before it makes new ones, and pruning makes none. So a search that prunes after each step stays within the number of slots given above.
 - `get` makes at most 3b + 3 moves through the tree, and `parting` at most one more, where b is the number of binary digits in the longest that the tails have been. That's 63 moves for a tail of a million.
 - A call is refused in just the cases above, and then changes nothing. Its `Refusal` gives a true reason, and any candidate that it names is one at fault.

@@ -34,8 +34,8 @@ pub proof fn no_settled_item_is_held_back<T: Owned>(tails: Tails<T>, survivor: C
   prove tails.is_survivor(rival_of(tails, survivor))
 }
 
-// An unreleased ancestor is identified by its slot, so it's stored just once. `stored_count` counts
-// the slots that have an item.
+// An unreleased ancestor is identified by its slot, so it's stored just once. That slot holds its
+// item, and serves no other position. `stored_count` counts the slots that have an item.
 pub proof fn unreleased_ancestors_are_stored<T: Owned>(
   tails: Tails<T>,
   survivor: Candidate,
@@ -43,7 +43,10 @@ pub proof fn unreleased_ancestors_are_stored<T: Owned>(
 ) {
   require tails.is_survivor(survivor), tails.released().size <= position < tails.length
 
-  claim tails.tree.has_item(tails.ancestor(survivor, position))
+  spec slot = tails.ancestor(survivor, position)
+
+  claim tails.tree.has_item(slot) and tails.tree.depth(slot) == position + 1
+  claim identical(tails.tree.item(slot), tails.history(survivor)[position])
 
   tree.on_path(tails.tree, slot_of(tails.tips, survivor), position + 1)
 }

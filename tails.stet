@@ -365,6 +365,25 @@ pub fn Tails.prune(edit self, limit: Size, scores: [F64]) -> Pruned<T> fails Ref
     }
   }
 
+  // However tight the limit, the best candidate is never lost.
+  claim if succeeds {
+    every best in 0..scores.size {
+      if start.is_best(scores, best) { @is_survivor(best) }
+    }
+  }
+
+  // A limit of 0 is a final decision, and hands over the whole of the winner's history.
+  claim if succeeds and limit == 0 {
+    every best in 0..scores.size {
+      if start.is_best(scores, best) { identical(@released(), start.history(best)) }
+    }
+  } by {
+    // With nothing stored, each survivor's last node is the root.
+    prove every candidate in 0..scores.size {
+      if @is_survivor(candidate) { slot_of(@tips, candidate) == @tree.root }
+    }
+  }
+
   claim before Tails<T>.drop(tails, _, _) { tails.stored_count() > limit }
 
   if scores.size != @tips.size { fail :wrong_score_count }
@@ -478,6 +497,15 @@ pub spec fn outranks(scores: [F64], a: Int, b: Int) -> Bool {
   0 <= a < scores.size
     and 0 <= b < scores.size
     and if a < b { scores[a] >= scores[b] } else { scores[a] > scores[b] }
+}
+
+// Whether no survivor scores more than this one, and none with a lower number scores as much.
+pub spec fn Tails.is_best(self, scores: [F64], best: Int) -> Bool {
+  0 <= best < scores.size and @is_survivor(best) and every other, score in scores {
+    if @is_survivor(other) {
+      score < scores[best] or (score == scores[best] and best <= other)
+    }
+  }
 }
 
 spec fn is_ranked(scores: [F64], ranking: [Candidate]) -> Bool {
