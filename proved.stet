@@ -18,9 +18,7 @@ fn search<T: Owned>(take generations: List<Generation<T>>, limit: Size) -> Searc
 
   var population = Tails<T>.new(), settled = List<T>()
   for generation in take generations {
-    invariant identical(settled, population.released())
     invariant population.stored_count() <= limit
-    invariant population.slot_count() <= limit + widest(given) + 1
 
     settled.append(population.advance(take generation.children))
     pruned = population.prune(limit, generation.scores)
@@ -66,10 +64,13 @@ fn use_every_call<T: Owned>(take generations: List<Generation<T>>, limit: Size) 
   Search { population, .. } = search(generations, limit)
   survivor = population.survivors()[0]
   _ = population.get(survivor, population.parting(survivor, 0))
+
+  // No claim here needs this step. It's what has the laws proved for each type.
   proof use_every_law(population, survivor)
   population
 }
 
+// Cites each law, so add any new one here.
 proof fn use_every_law<T: Owned>(population: Tails<T>, survivor: Candidate) {
   require population.is_survivor(survivor)
   claim population.history(survivor).size == population.length

@@ -264,7 +264,6 @@ fn add_children<T: Owned>(
   for at, child in take children {
     invariant tips.size == at and are_leaves_at(tree, tips, length + 1) and are_distinct(tips)
     invariant tree.size() == before.size() + at
-    invariant tree.slot_count() == max(before.slot_count(), tree.size() + 1)
     invariant every number in 0..at {
       continues(tree, tips[number], before, parents[given[number].parent], given[number].item)
     }
