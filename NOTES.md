@@ -17,6 +17,8 @@
 7. A call that's refused changes nothing.
 8. A search that prunes after each step needs at most the limit, plus its largest generation, plus
    one slots.
+9. `get` and `parting` take time logarithmic in the longest that the tails have been, however much
+   has been released.
 
 ## Other rules
 - Pruning checks its scores even when the limit is already met, so a bad call shows up at once.
