@@ -8,7 +8,6 @@ pub module
 
 part laws, proofs/tails
 
-import cost
 import ./jumps { are_skewed, bits, next_jump, searches_are_short, stay_skewed }
 import ./tree { Slot, Tree }
 
@@ -121,7 +120,7 @@ pub fn Tails.get(self, candidate: Candidate, position: Int) -> read T? fails Ref
   }
 
   claim if succeeds and result is some(item) { identical(item, @history(candidate)[position]) }
-  claim cost.steps() <= 3 * bits(@longest_tail) + 3
+  claim Tree<T>.move_up.calls.size <= 3 * bits(@longest_tail) + 3
 
   tip = @tip(candidate)
   if not @released_count() <= position < @length { return none }
@@ -156,7 +155,9 @@ pub fn Tails.parting(self, first: Candidate, second: Candidate) -> Size fails Re
     }
   }
 
-  claim cost.steps() <= 3 * bits(@longest_tail) + 4
+  claim if succeeds {
+    Tree<T>.move_up.calls.size <= 2 * (3 * bits(@longest_tail) + 4)
+  }
 
   shared = @tree.fork_depth(@tip(first), @tip(second))
   proof searches_are_short(@jumps, @released_count(), @longest_tail, @length, shared + 1)

@@ -6,7 +6,6 @@
 
 part proofs/tree
 
-import cost
 import ./jumps { moves, next_jump }
 
 // A node's place in the list. It says nothing about the node once that has been removed.
@@ -101,26 +100,33 @@ internal fn Tree.item(self, slot: Slot) -> read T {
   @nodes[slot].item else panic("every node below the root has an item")
 }
 
+// One move of a search. The claims on a search's length count these calls, so make every move here.
+internal inline fn Tree.move_up(self, slot: Slot, by_jump: Bool) -> Slot {
+  require slot < @nodes.size
+
+  if by_jump { @nodes[slot].jump.slot } else { @nodes[slot].parent }
+}
+
 // Finds the node at `depth` on the way from the root down to a node, in logarithmic time.
 internal fn Tree.ancestor(self, slot: Slot, depth: Size) -> Slot {
   proved require @has(slot) and @depth(@root) < depth <= @depth(slot)
   claim result == @path(slot)[depth]
   claim @has(result) and @depth(result) == depth
   claim identical(@history(result), @history(slot)[..depth])
-  claim cost.steps() <= moves(@jumps(slot), @depth(slot), depth)
+  claim Tree<T>.move_up.calls.size <= moves(@jumps(slot), @depth(slot), depth)
 
   proof on_path(self, slot, depth)
   var at = slot
   while @depth(at) > depth {
     invariant @has(at) and depth <= @depth(at) and @path(at)[depth] == @path(slot)[depth]
     invariant @jumps(at) == @jumps(slot)[..@depth(at) + 1]
-    invariant cost.steps() + moves(@jumps(slot), @depth(at), depth)
+    invariant Tree<T>.move_up.calls.size + moves(@jumps(slot), @depth(at), depth)
       <= moves(@jumps(slot), @depth(slot), depth)
     decreases @depth(at)
 
     node = @nodes[at]
     proof if node.jump.depth >= depth { on_path(self, at, node.jump.depth) }
-    at = if node.jump.depth >= depth { node.jump.slot } else { node.parent }
+    at = @move_up(at, by_jump: node.jump.depth >= depth)
   }
 
   at
@@ -134,9 +140,10 @@ internal fn Tree.fork_depth(self, first: Slot, second: Slot) -> Size {
   claim @path(first)[..result + 1] == @path(second)[..result + 1]
   claim every depth in result + 1..=@depth(first) { @path(first)[depth] != @path(second)[depth] }
 
-  // If both jump alike, it's a search for the first nodes that differ, and then one more move.
+  // If both jump alike, it's a search for the first nodes that differ, and then one more move, each
+  // of which is made on both paths.
   claim if @jumps(first) == @jumps(second) {
-    cost.steps() <= moves(@jumps(first), @depth(first), result + 1) + 1
+    Tree<T>.move_up.calls.size <= 2 * (moves(@jumps(first), @depth(first), result + 1) + 1)
   }
 
   spec fork = fork_by_parents(self, first, second)
@@ -153,8 +160,8 @@ internal fn Tree.fork_depth(self, first: Slot, second: Slot) -> Size {
     invariant @jumps(a) == @jumps(first)[..@depth(a) + 1]
     invariant @jumps(b) == @jumps(second)[..@depth(a) + 1]
     invariant if @jumps(first) == @jumps(second) {
-      cost.steps() + moves(@jumps(first), @depth(a), fork + 1)
-        <= moves(@jumps(first), @depth(first), fork + 1) + if a == b { 1 } else { 0 }
+      Tree<T>.move_up.calls.size + 2 * moves(@jumps(first), @depth(a), fork + 1)
+        <= 2 * moves(@jumps(first), @depth(first), fork + 1) + if a == b { 2 } else { 0 }
     }
 
     decreases @depth(a)
@@ -167,11 +174,8 @@ internal fn Tree.fork_depth(self, first: Slot, second: Slot) -> Size {
     }
 
     stays_apart = jump_a.depth == jump_b.depth and jump_a.slot != jump_b.slot
-    (a, b) = if stays_apart and jump_a.depth > @depth(@root) {
-      (jump_a.slot, jump_b.slot)
-    } else {
-      (@nodes[a].parent, @nodes[b].parent)
-    }
+    by_jump = stays_apart and jump_a.depth > @depth(@root)
+    (a, b) = (@move_up(a, by_jump), @move_up(b, by_jump))
   }
 
   @depth(a)
