@@ -70,12 +70,15 @@ fn use_every_call<T: Owned>(take generations: List<Generation<T>>, limit: Size) 
   population
 }
 
-// Cites each law, so add any new one here.
+// Cites each law, so add any new one here, with a comment that keeps `--prune` from deleting it.
 proof fn use_every_law<T: Owned>(population: Tails<T>, survivor: Candidate) {
   require population.is_survivor(survivor)
   claim population.history(survivor).size == population.length
 
+  // This law holds for any survivor.
   tails.only_settled_items_are_released(population, survivor, survivor)
+
+  // These need it to have a tail.
   if population.released().size < population.length {
     tails.no_settled_item_is_held_back(population, survivor)
     tails.unreleased_ancestors_are_stored(population, survivor, population.length - 1)
