@@ -62,6 +62,7 @@ pub type Tails<T: Owned> {
 
 // Starts with one survivor, number 0, whose history is empty.
 pub fn Tails.new() -> Tails<T> {
+  claim result.candidate_count() == 1
   claim every candidate: Candidate { result.is_survivor(candidate) == (candidate == 0) }
   claim result.length == 0 and result.history(0).size == 0 and result.released().size == 0
   claim result.stored_count() == 0 and result.slot_count() == 1 and result.longest_tail == 0
@@ -186,6 +187,7 @@ pub fn Tails.advance(edit self, take children: List<Child<T>>) -> List<T> fails 
     @length == before.length + 1 and identical(@released(), before.released() + result)
   }
 
+  claim if succeeds { @candidate_count() == given.size }
   claim if succeeds {
     every candidate: Candidate { @is_survivor(candidate) == (0 <= candidate < given.size) }
   }
@@ -328,12 +330,12 @@ pub fn Tails.prune(edit self, limit: Size, scores: [F64]) -> Pruned<T> fails Ref
   claim never panics
   claim terminates
   claim succeeds
-    == (scores.size == start.tips.size and every candidate, score in scores {
+    == (scores.size == start.candidate_count() and every candidate, score in scores {
       not (start.is_survivor(candidate) and score.is_nan())
     })
 
-  claim if scores.size != start.tips.size { fails :wrong_score_count }
-  claim if fails and scores.size == start.tips.size {
+  claim if scores.size != start.candidate_count() { fails :wrong_score_count }
+  claim if fails and scores.size == start.candidate_count() {
     fails :nan_score(named) and start.is_survivor(named) and scores[named].is_nan()
   }
 
@@ -463,6 +465,9 @@ pub spec fn Tails.released(self) -> [T] { @tree.history(@tree.root) }
 // A survivor's full history, which is each item that it and its ancestors were given.
 pub spec fn Tails.history(self, survivor: Int) -> [T] { @tree.history(slot_of(@tips, survivor)) }
 
+// The size of the newest generation, counting any that pruning has dropped.
+pub spec fn Tails.candidate_count(self) -> Int { @tips.size }
+
 // The number of slots that it has made. One holds no item, and marks where the tails start.
 pub spec fn Tails.slot_count(self) -> Int { @tree.slot_count() }
 
@@ -478,7 +483,7 @@ pub spec fn Tails.ancestor(self, survivor: Int, position: Int) -> Int {
 pub spec fn Tails.continues_from(self, before: Tails<T>, items: [T]) -> Bool {
   @length == before.length
     and @longest_tail == before.longest_tail
-    and @tips.size == before.tips.size
+    and @candidate_count() == before.candidate_count()
     and @slot_count() == before.slot_count()
     and identical(@released(), before.released() + items)
     and every candidate in 0..@tips.size {
