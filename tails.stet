@@ -352,7 +352,7 @@ pub fn Tails.prune(edit self, limit: Size, scores: [F64]) -> Pruned<T> fails Ref
     }
   }
 
-  // They were the weakest, they went in order, and none went once the limit was met.
+  // They were the weakest, and they went in order.
   claim if succeeds {
     every dropped in result.dropped {
       every kept in 0..scores.size {
@@ -386,7 +386,9 @@ pub fn Tails.prune(edit self, limit: Size, scores: [F64]) -> Pruned<T> fails Ref
     }
   }
 
+  // None went once the limit was met, since each went by its own call of `drop`.
   claim before Tails<T>.drop(tails, _, _) { tails.stored_count() > limit }
+  claim if succeeds { Tails<T>.drop.calls.size == result.dropped.size }
 
   if scores.size != @tips.size { fail :wrong_score_count }
   for candidate, score in scores {
