@@ -23,6 +23,11 @@ fn deep(generations: Size) {
     verify(tails.parting(0, 1) == 1000, "the survivors part where they forked")
   }
 
+  verify(
+    tails.tail(1) == List.filled_by(generations - 1000, i => -(1000 + i)),
+    "the whole tail reads back",
+  )
+
   pruned = tails.prune(0, [3.0, 2.0, 1.0])
   verify(pruned.dropped == [2, 1], "the weakest are dropped")
   verify(
