@@ -43,6 +43,7 @@ For `tail`, n is the tail's length. In log n, it's the longest that the tails ha
 - A candidate's number lasts until the next `advance`, which gives it to someone else. Pruning doesn't renumber.
 - Agreement is by descent. Two children that add equal items are still different ancestors.
 - A call fails with a `Refusal` if it names a candidate that isn't a survivor, if a step has no children, or if the scores are too few, too many or NaN for a survivor.
+- A refused `advance` doesn't hand back its children. If your items can't be copied, check each parent with `is_survivor` first.
 - A freed item is dropped at once, and its slot is used again. The list of slots doesn't shrink. If you prune after each step, it needs at most the limit, plus the largest generation, plus one.
 
 ## What's proved
@@ -53,17 +54,17 @@ For `tail`, n is the tail's length. In log n, it's the longest that the tails ha
 - Pruning names every candidate that it drops, and no other. It drops the weakest first, meets the limit, stops once it has, and never drops the best, so it always leaves a survivor. With a limit of 0, the best's whole history is released.
 - A step fills the vacant slots before it makes new ones, and pruning makes none. So a search that prunes after each step stays within the number of slots given above.
 - `get` makes at most 3b + 3 moves through the tree, and `parting` finds its answer in at most 3b + 4 for each of its two survivors. Here b is the number of binary digits in the longest that the tails have been, counting a step's new item before that step releases anything. For a tail of a million, `get` makes at most 63.
-- A call is refused in just the cases above, and then changes nothing. Its `Refusal` gives a true reason, and any candidate that it names is one at fault.
+- A call is refused in just the cases above, and then leaves the population as it was. Its `Refusal` gives a true reason, and any candidate that it names is one at fault.
 - `advance`, `prune`, `get`, `tail` and `parting` always end, and don't panic unless memory runs out or a history passes 2^56 items.
 
 The claims are in tails.stet, laws.stet and proved.stet.
 
 ## Where the proofs stop
-- Stet proves generic code for one type at a time. proved.stet has the claims proved for five kinds of item: an Int, a Text, an optional, a record that holds a float and a list, and an item that can't be copied, which has no `tail`. For any other type, Stet looks for the proofs again when a claim of your own needs them.
+- Stet proves generic code for one type at a time. proved.stet has the claims proved for five kinds of item: an Int, a Text, an optional, a record that holds a float and a list, and an item that can't be copied, which has no `tail`. When a claim of your own needs them, Stet looks for the proofs again in your project, for your type.
 - A move follows one link up the tree. The proofs count moves, and not time, so that `get` and `parting` do little else is only tested. A slot holds one item, so the bound on slots isn't one on bytes.
 - The proofs rely on the standard library, as for its sort.
 
 ## What's only tested
-The wording of a `Refusal` is only tested. So is speed, beyond that count of moves. test/scale.stet runs a million generations that never settle, reads long tails while the released prefix grows under them, and runs generations of a million candidates. tests/model.tests also compares every call with a model that keeps a whole copy of each history.
+The wording of a `Refusal` is only tested, and so is when an item's cleanup runs. So is speed, beyond that count of moves. test/scale.stet runs a million generations that never settle, copies a tail that long, reads long tails while the released prefix grows under them, and runs generations of a million candidates. tests/model.tests also compares every call with a model that keeps a whole copy of each history.
 
 test/importers.sh adds the package to a new project, and releases and runs the example above. It does the same for a program with Text, record and uncopyable items, which also proves a claim of its own from the package's.

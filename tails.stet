@@ -24,7 +24,7 @@ pub data Pruned<T: Owned> {
   released: List<T>,         // Oldest first.
 }
 
-// Why a call was refused. A refused call changes nothing.
+// Why a call was refused. A refused call leaves the population as it was.
 pub type Refusal =
   | no_children
   | not_a_survivor(Candidate)
@@ -167,7 +167,7 @@ pub fn Tails.parting(self, first: Candidate, second: Candidate) -> Size fails Re
 
 // Replaces the survivors with `children`, which are numbered from 0 in the order given. A survivor
 // that has no child dies, and the items that only the dead had are freed. Returns the items that
-// this releases, oldest first.
+// this releases, oldest first. If it's refused, it drops `children`.
 pub fn Tails.advance(edit self, take children: List<Child<T>>) -> List<T> fails Refusal {
   spec before = old self
   spec given = old children
