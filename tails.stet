@@ -165,6 +165,14 @@ pub fn Tails.parting(self, first: Candidate, second: Candidate) -> Size fails Re
   shared
 }
 
+// Groups the survivors by their ancestor at `position`. Each branch is in rising order, and they
+// come in order of their lowest members. A position outside the history has no branches.
+pub fn Tails.branches(self, position: Int) -> List<List<Candidate>> {
+  if not 0 <= position < @length { return [] }
+  if position < @released_count() { return [@survivors()] }
+  @survivors().group_by(survivor => @ancestor_slot(survivor, position)).values()
+}
+
 // Replaces the survivors with `children`, which are numbered from 0 in the order given. A survivor
 // that has no child dies, and the items that only the dead had are freed. Returns the items that
 // this releases, oldest first. If it's refused, it drops `children`.
@@ -451,6 +459,11 @@ fn is_stronger(scores: [F64], a: Candidate, b: Candidate) -> Bool {
 fn Tails.tip(self, candidate: Candidate) -> Slot fails Refusal {
   if not @is_survivor(candidate) { fail :not_a_survivor(candidate) }
   survivor_tip(@tips, candidate)
+}
+
+// The node that holds a survivor's unreleased item at `position`.
+fn Tails.ancestor_slot(self, survivor: Candidate, position: Size) -> Slot {
+  @tree.ancestor(survivor_tip(@tips, survivor), position + 1)
 }
 
 fn survivor_tip(tips: [Slot?], survivor: Candidate) -> Slot {

@@ -168,6 +168,33 @@ test "scores that can't rank the survivors change nothing, whatever the limit" {
   expect view(tails) == view(three_survivors())
 }
 
+// The survivors are "b e h", "a d i", "b f j", "b e k" and "c g l".
+fn five_survivors() -> Tails<Text> {
+  var tails = Tails<Text>.new()
+  _ = tails.advance(children([(0, "a"), (0, "b"), (0, "c")]))
+  _ = tails.advance(children([(0, "d"), (1, "e"), (1, "f"), (2, "g")]))
+  _ = tails.advance(children([(1, "h"), (0, "i"), (2, "j"), (1, "k"), (3, "l")]))
+  tails
+}
+
+test "branches come in order of their lowest members, and there are none outside the history" {
+  tails = five_survivors()
+  expect tails.stored_count() == 12
+  expect tails.branches(0) == [[0, 2, 3], [1], [4]]
+  expect tails.branches(1) == [[0, 3], [1], [2], [4]]
+  expect tails.branches(2) == [[0], [1], [2], [3], [4]]
+  expect tails.branches(each(-1, 3, Int.min_value(), Int.max_value())).is_empty()
+  expect Tails<Text>.new().branches(0).is_empty()
+}
+
+test "a released position has one branch, and equal items don't join branches" {
+  var tails = Tails<Text>.new()
+  _ = tails.advance(children([(0, "a")]))
+  _ = tails.advance(children([(0, "b"), (0, "b"), (0, "b")]))
+  _ = tails.prune(2, [2.0, 1.0, 3.0])
+  expect tails.branches(0) == [[0, 2]] and tails.branches(1) == [[0], [2]]
+}
+
 test "a refusal says what was wrong" {
   expect "{Refusal.no_children}" == "a generation needs at least one candidate"
   expect "{Refusal.not_a_survivor(3)}" == "candidate 3 isn't a survivor"

@@ -31,6 +31,16 @@ fn Model.stored_count(self) -> Int {
   ids.size - @settled().size
 }
 
+fn Model.branches(self, position: Int) -> List<List<Int>> {
+  var branches = List<List<Int>>()
+  for _, ancestors in @survivors {
+    ancestor = ancestors.get(position) else return []
+    branches.push_unique(@survivors.keys().filter(other => @survivors[other].has(ancestor)))
+  }
+
+  branches
+}
+
 // Returns the candidates that it dropped.
 fn Model.prune(edit self, limit: Int, scores: [F64]) -> List<Int> {
   var dropped = List<Int>()
@@ -78,6 +88,7 @@ fn Pair.expect_agreement(self) {
   expect @released == @model.settled().map(ancestor => ancestor.item)
   expect @real.released_count() == @released.size
   expect @real.stored_count() == @model.stored_count()
+  for position in -1..=@real.length { expect @real.branches(position) == @model.branches(position) }
   for candidate, ancestors in @model.survivors {
     expect @real.length == ancestors.size
     expect @released + @real.tail(candidate) == ancestors.map(ancestor => ancestor.item)
