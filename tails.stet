@@ -450,7 +450,7 @@ fn Tails.strongest_first(self, scores: [F64]) -> List<Candidate> {
   ranking
 }
 
-fn is_stronger(scores: [F64], a: Candidate, b: Candidate) -> Bool {
+internal fn is_stronger(scores: [F64], a: Candidate, b: Candidate) -> Bool {
   require 0 <= a < scores.size, 0 <= b < scores.size
 
   scores[a] > scores[b] or (scores[a] == scores[b] and a < b)
