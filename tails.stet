@@ -6,9 +6,10 @@
 
 pub module
 
-part laws, proofs/tails
+part decide, laws, proofs/tails
 
 import ./jumps { are_skewed, bits, next_jump, searches_are_short, stay_skewed }
+import ./lineup { Lineup, Run }
 import ./tree { Slot, Tree }
 
 // A candidate's number in the newest generation, which is its position in the list that `advance`
@@ -18,9 +19,9 @@ pub type Candidate = Int
 // A candidate of the next generation, which is its parent's sequence with one more item.
 pub data Child<T: Owned> { parent: Candidate, item: T }
 
-// What a pruning did.
+// What a pruning or a decision did.
 pub data Pruned<T: Owned> {
-  dropped: List<Candidate>,  // Weakest first.
+  dropped: List<Candidate>,  // In the order that they went.
   released: List<T>,         // Oldest first.
 }
 
@@ -30,6 +31,7 @@ pub type Refusal =
   | not_a_survivor(Candidate)
   | wrong_score_count
   | nan_score(Candidate)
+  | negative_or_infinite_score(Candidate)
 
 Refusal is Shown {
   fn text(self) -> Text {
@@ -38,6 +40,8 @@ Refusal is Shown {
       :not_a_survivor(candidate) => "candidate {candidate} isn't a survivor"
       :wrong_score_count => "there has to be one score for each candidate of the newest generation"
       :nan_score(candidate) => "candidate {candidate}'s score isn't a number"
+      :negative_or_infinite_score(candidate) =>
+        "candidate {candidate}'s score is negative or infinite, so it can't count toward a total"
     }
   }
 }
@@ -89,7 +93,7 @@ pub fn Tails.is_survivor(self, candidate: Candidate) -> Bool {
   0 <= candidate < @tips.size and @tips[candidate] is not none
 }
 
-// The newest generation's candidates in order, apart from any that pruning has dropped.
+// The newest generation's candidates in order, apart from any that have been dropped.
 pub fn Tails.survivors(self) -> List<Candidate> {
   claim not result.is_empty()
   claim every candidate: Candidate { result.has(candidate) == @is_survivor(candidate) }
@@ -398,11 +402,7 @@ pub fn Tails.prune(edit self, limit: Size, scores: [F64]) -> Pruned<T> fails Ref
   claim before Tails<T>.drop(tails, _, _) { tails.stored_count() > limit }
   claim if succeeds { Tails<T>.drop.calls.size == result.dropped.size }
 
-  if scores.size != @tips.size { fail :wrong_score_count }
-  for candidate, score in scores {
-    if score.is_nan() and @is_survivor(candidate) { fail :nan_score(candidate) }
-  }
-
+  @check_scores(scores)
   var pruned = Pruned<T> { dropped: [], released: [] }
   if @stored_count() <= limit { return pruned }
 
@@ -421,6 +421,13 @@ pub fn Tails.prune(edit self, limit: Size, scores: [F64]) -> Pruned<T> fails Ref
   }
 
   pruned
+}
+
+fn Tails.check_scores(self, scores: [F64]) fails Refusal {
+  if scores.size != @tips.size { fail :wrong_score_count }
+  for candidate, score in scores {
+    if score.is_nan() and @is_survivor(candidate) { fail :nan_score(candidate) }
+  }
 }
 
 // Returns the items that this releases. `other` can be any other survivor.
@@ -480,7 +487,7 @@ pub spec fn Tails.released(self) -> [T] { @tree.history(@tree.root) }
 // A survivor's full history, which is each item that it and its ancestors were given.
 pub spec fn Tails.history(self, survivor: Int) -> [T] { @tree.history(slot_of(@tips, survivor)) }
 
-// The size of the newest generation, counting any that pruning has dropped.
+// The size of the newest generation, counting any that have been dropped.
 pub spec fn Tails.candidate_count(self) -> Int { @tips.size }
 
 // The number of slots that it has made. One holds no item, and marks where the tails start.

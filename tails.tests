@@ -195,9 +195,115 @@ test "a released position has one branch, and equal items don't join branches" {
   expect tails.branches(0) == [[0, 2]] and tails.branches(1) == [[0], [2]]
 }
 
+const five_scores = [2.0, 6.0, 4.0, 3.0, 1.0]
+
+fn outcome(dropped: [Candidate], released: Str) -> Pruned<Text> {
+  Pruned { dropped, released: released.words().map(item => Text(item)) }
+}
+
+test "by total, the branch whose scores add up to most wins, though another has the best" {
+  var tails = five_survivors()
+  expect tails.decide(five_scores, :by_total, lag: 2) == outcome([4, 1], "b")
+  expect tails.stored_count() == 5 and tails.branches(0) == [[0, 2, 3]]
+  expect tails.decide(five_scores, :by_total, lag: 0) == outcome([2, 0], "e k")
+  expect tails.survivors() == [3] and tails.advance(children([(3, "m")])) == ["m"]
+}
+
+test "by best, the best candidate's branch wins" {
+  var tails = five_survivors()
+  expect tails.decide(five_scores, :by_best, lag: 2) == outcome([4, 0, 2, 3], "a d i")
+}
+
+test "a decision stops as soon as both the lag and the limit are met" {
+  var tails = five_survivors()
+  expect tails.decide(five_scores, :by_total, lag: 3, limit: 12) == outcome([], "")
+  expect tails.decide(five_scores, :by_total) == outcome([], "")
+  expect view(tails) == view(five_survivors())
+  expect tails.decide(five_scores, :by_total, limit: 9) == outcome([4], "")
+  expect tails.decide(five_scores, :by_total, lag: 2, limit: 4) == outcome([1, 2], "b e")
+  expect tails.stored_count() == 2
+}
+
+test "equal totals are settled by best" {
+  var tails = five_survivors()
+  pruned = tails.decide([1.0, 4.0, 1.0, 2.0, 4.0], :by_total, lag: 2)
+  expect pruned == outcome([0, 2, 3, 4], "a d i")
+}
+
+test "totals of 0 and -0 tie, and so do two that overflow" {
+  var tails = five_survivors()
+  pruned = tails.decide([-0.0, 0.0, -0.0, -0.0, 0.0], :by_total, lag: 0)
+  expect pruned == outcome([4, 1, 2, 3], "b e h")
+
+  tails = three_survivors()
+  _ = tails.advance(children([(0, "f"), (1, "g"), (2, "h"), (1, "i")]))
+  expect tails.decide([1.5e308, 1e308, 1.5e308, 1.6e308], :by_total, lag: 2).dropped == [0, 2]
+}
+
+test "a huge score that's dropped or kept doesn't blur the totals beside it" {
+  var tails = five_survivors()
+  expect tails.decide([2.0, 1e300, 0.0, 1.0, 2.5], :by_total, limit: 9).dropped == [4]
+
+  tails = five_survivors()
+  expect tails.decide([1.0, 1.0, 1e300, 1.0, 1e299], :by_total, lag: 0).dropped == [1, 4, 0, 3]
+}
+
+test "scores that can't weigh the branches change nothing, whatever the lag" {
+  var tails = five_survivors()
+  (weighing, lag) = (each(Weighing.all), each(0, 3))
+  expect tails.decide([2.0, 6.0, 4.0, 3.0], weighing, lag) fails :wrong_score_count
+  expect tails.decide([2.0, 6.0, 0.0 / 0.0, 3.0, 1.0], weighing, lag) fails :nan_score(2)
+  expect tails.decide([-2.0, 6.0, 0.0 / 0.0, 3.0, 1.0], weighing, lag) fails :nan_score(2)
+  expect view(tails) == view(five_survivors())
+}
+
+test "a negative or infinite score is refused by total, and accepted by best" {
+  var tails = five_survivors()
+  scores = [2.0, 6.0, each(-4.0, F64.infinity(), -F64.infinity()), 3.0, 1.0]
+  expect tails.decide(scores, :by_total, lag: each(0, 3)) fails :negative_or_infinite_score(2)
+  expect view(tails) == view(five_survivors())
+  expect tails.decide(scores, :by_best, lag: 3) == outcome([], "")
+}
+
+test "by best, it doesn't matter that a branch's infinite scores have no sum" {
+  var tails = five_survivors()
+  pruned = tails.decide([-F64.infinity(), 6.0, F64.infinity(), 3.0, 1.0], :by_best, lag: 0)
+  expect pruned == outcome([4, 1, 0, 3], "b f j")
+}
+
+test "a decision ignores the score of a candidate that pruning dropped" {
+  var tails = five_survivors()
+  expect tails.prune(9, five_scores).dropped == [4]
+  scores = [2.0, 6.0, 4.0, 3.0, each(0.0 / 0.0, -1.0, F64.infinity(), 99.0)]
+  expect tails.decide(scores, :by_total, lag: 2) == outcome([1], "b")
+}
+
+// Candidates 0 to 98 share a long branch, and candidate 99 is alone on another.
+fn lopsided() -> Tails<Int> {
+  var tails = Tails<Int>.new()
+  _ = tails.advance([Child { parent: 0, item: 0 }, Child { parent: 0, item: 0 }])
+  for item in 1..999 {
+    _ = tails.advance([Child { parent: 0, item }, Child { parent: 1, item: -item }])
+  }
+
+  _ = tails.advance(List.filled_by(100, number => Child { parent: number / 99, item: 999 }))
+  tails
+}
+
+test "a decision drops one long branch, where pruning drops nearly everyone" {
+  var scores = List.filled(100, 1.0), decided = lopsided(), pruned = lopsided()
+  (scores[0], scores[99]) = (3.0, 2.0)
+  expect decided.stored_count() == 2098
+  expect decided.decide(scores, :by_best, limit: 1500)
+    == Pruned { dropped: [99], released: List.filled_by(999, position => position) }
+  expect decided.stored_count() == 99
+  expect pruned.prune(1500, scores).dropped.size == 99 and pruned.survivors() == [0]
+}
+
 test "a refusal says what was wrong" {
   expect "{Refusal.no_children}" == "a generation needs at least one candidate"
   expect "{Refusal.not_a_survivor(3)}" == "candidate 3 isn't a survivor"
   expect "{Refusal.wrong_score_count}".contains("one score for each candidate")
   expect "{Refusal.nan_score(1)}" == "candidate 1's score isn't a number"
+  expect "{Refusal.negative_or_infinite_score(2)}".contains("2's score is negative or infinite")
 }
