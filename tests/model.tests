@@ -1,6 +1,6 @@
 // Compares the package with a model in which each survivor keeps a whole copy of its history.
 import random
-import tails { Child, Tails }
+import tails { Child, Tails, Weighing }
 
 // Only two items are used, so that different ancestors often add equal ones.
 type Item = heads | tails
@@ -53,6 +53,29 @@ fn Model.prune(edit self, limit: Int, scores: [F64]) -> List<Int> {
   dropped
 }
 
+fn Model.lag(self) -> Int { @survivors.values()[0].size - @settled().size }
+
+// Returns the candidates that it dropped.
+fn Model.decide(edit self, scores: [F64], weighing: Weighing, lag: Int?, limit: Int?) -> List<Int> {
+  var dropped = List<Int>()
+  while (lag is some(most) and @lag() > most) or (limit is some(most) and @stored_count() > most) {
+    branches = @branches(@settled().size)
+    weakest = branches.min_by(branch => strength(branch, scores, weighing)) else panic("none left")
+    @survivors.retain((number, _) => not weakest.has(number))
+    dropped.extend(weakest)
+  }
+
+  dropped
+}
+
+fn strength(branch: [Int], scores: [F64], weighing: Weighing) -> (F64, (F64, Int)) {
+  best = branch.map(number => (scores[number], -number)).max() else panic("a branch has a member")
+  match weighing {
+    :by_best => (0.0, best)
+    :by_total => (branch.sum(number => scores[number]), best)
+  }
+}
+
 // The package and the model, which are given the same calls.
 type Pair {
   real: Tails<Item> = Tails.new(),
@@ -75,11 +98,22 @@ fn Pair.advance(edit self, picks: [(u8, Item)]) {
   @generation_size = children.size
 }
 
-// Two bits of `seed` make each score, so that many tie.
+// Two bits of `seed` make each score, so that many tie, and a sum is the same in any order.
+fn Pair.scores(self, seed: u32) -> List<F64> {
+  List.filled_by(@generation_size, number => F64((seed >> (number % 16 * 2)) & 3))
+}
+
 fn Pair.prune(edit self, limit: Size, seed: u32) {
-  scores = List.filled_by(@generation_size, number => F64((seed >> (number % 16 * 2)) & 3))
+  scores = @scores(seed)
   pruned = @real.prune(limit, scores)
   expect pruned.dropped == @model.prune(limit, scores)
+  @released.extend(pruned.released)
+}
+
+fn Pair.decide(edit self, seed: u32, weighing: Weighing, lag: Size?, limit: Size?) {
+  scores = @scores(seed)
+  pruned = @real.decide(scores, weighing, lag, limit)
+  expect pruned.dropped == @model.decide(scores, weighing, lag, limit)
   @released.extend(pruned.released)
 }
 
@@ -103,7 +137,7 @@ fn Pair.expect_agreement(self) {
   }
 }
 
-type Step = advance(List<(u8, Item)>) | prune(u8, u32)
+type Step = advance(List<(u8, Item)>) | prune(u8, u32) | decide(u32, Weighing, u8?, u8?)
 
 test "it agrees with the model after each step" (steps: List<Step>) {
   var pair = Pair {}
@@ -111,6 +145,7 @@ test "it agrees with the model after each step" (steps: List<Step>) {
     match step {
       :advance(picks) => pair.advance(picks)
       :prune(limit, seed) => pair.prune(limit, seed)
+      :decide(seed, weighing, lag, limit) => pair.decide(seed, weighing, lag, limit)
     }
 
     pair.expect_agreement()
@@ -145,4 +180,30 @@ test "it agrees with the model under a limit that it keeps reaching" {
   }
 
   expect prunings > 10
+}
+
+// Most candidates just continue, so branches fork within branches. A step is now and then followed
+// by a pruning, and by a decision that may have to go through several forks.
+test "it agrees with the model when steps, prunings and decisions are mixed" {
+  var pair = Pair {}, rng = random.new(each(0..6)), forced_releases = 0
+  weighing = each(Weighing.all)
+  for _ in 0..80 {
+    pair.advance(List.filled_by(12, number => {
+      parent = if rng.chance(0.3) { rng.below(12) } else { number }
+      (u8(parent), Item.all[rng.below(2)])
+    }))
+
+    if rng.chance(0.2) { pair.prune(rng.below(60), u32.wrap(rng.next())) }
+    if rng.chance(0.3) {
+      lag: Size? = if rng.chance(0.6) { rng.below(8) } else { none }
+      limit: Size? = if rng.chance(0.6) { rng.below(50) } else { none }
+      before = pair.released.size
+      pair.decide(u32.wrap(rng.next()), weighing, lag, limit)
+      if pair.released.size > before { forced_releases += 1 }
+    }
+
+    pair.expect_agreement()
+  }
+
+  expect forced_releases > 3
 }
