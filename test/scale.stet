@@ -86,14 +86,72 @@ fn wide(width: Size, generations: Size, limit: Size) {
   verify(history == List.filled_by(generations, position => position), "the history is whole")
 }
 
+// A million survivors hang below 1,000 forks, each of which has a lone rival. Weighing the million
+// afresh at each fork would take too long.
+fn comb() {
+  var tails = Tails<Int>.new()
+  for item in 0..1000 {
+    _ = tails.advance((tails.survivors() + [0]).map(parent => Child { parent, item }))
+  }
+
+  parents = List.filled(1_000_000, 0) + tails.survivors()[1..]
+  _ = tails.advance(parents.map(parent => Child { parent, item: 1000 }))
+  verify(tails.branches(0).map(branch => branch.size) == [1_000_999, 1], "the first fork has two")
+  verify(tails.branches(1000).size == 1_001_000, "at the last position, each is alone")
+
+  // These can't afford to sort the survivors.
+  scores = List.filled(parents.size, 1.0)
+  for _ in 0..200 {
+    verify(tails.decide(scores, :by_total, 1001).dropped.is_empty(), "it's in time")
+  }
+
+  decided = tails.decide(scores, :by_total, lag: 1)
+  verify(decided.dropped == List.filled_by(1000, i => 1_000_000 + i), "the rivals go, oldest first")
+  verify(decided.released == List.filled_by(1000, item => item), "the main line is released")
+  verify(tails.stored_count() == 1_000_000, "the million are left")
+}
+
+// A rival forks from the main line every `stride` steps, and stays until the deadline. So hundreds
+// of thousands of items are stored, which a decision at every step can't afford to walk.
+fn deadline(lag: Size, stride: Size, generations: Size) {
+  var tails = Tails<Int>.new(), released_count = 0
+  for position in 0..generations {
+    parents = tails.survivors() + if position % stride == 0 { [0] } else { [] }
+    released_count += tails.advance(parents.map(parent => Child { parent, item: position })).size
+    released_count += tails.decide(List.filled(parents.size, 1.0), :by_best, lag).released.size
+    verify(tails.length - released_count <= lag, "the lag is met")
+    verify(position < lag or tails.length - released_count > lag - stride, "no more is decided")
+  }
+}
+
+// A particle filter that picks parents at random, and decides after each step.
+fn tracking(width: Size, generations: Size, lag: Size) {
+  var tails = Tails<Int>.new(), rng = random.new(1), released = List<Int>()
+  for position in 0..generations {
+    parents = tails.survivors()
+    children = List.filled_by(width, _ => {
+      Child { parent: parents[rng.below(parents.size)], item: position }
+    })
+
+    released.append(tails.advance(children))
+    released.extend(tails.decide(List.filled_by(width, _ => rng.float()), :by_total, lag).released)
+    verify(tails.length - released.size <= lag, "the lag is met")
+  }
+
+  history = released + tails.tail(tails.survivors()[0])
+  verify(history == List.filled_by(generations, position => position), "the history is whole")
+}
+
 fn verify(holds: Bool, rule: Str) {
   if not holds { panic("failed: {rule}") }
 }
 
-fn timed<E>(name: Str, run: fn() fails E) fails E {
+fn timed<E>(name: Str, run: fn() fails E) -> ignorable Duration fails E {
   start = Clock.monotonic()
   run()
-  Console.print("{name}: {Clock.monotonic() - start}")
+  took = Clock.monotonic() - start
+  Console.print("{name}: {took}")
+  took
 }
 
 fn main() {
@@ -103,4 +161,8 @@ fn main() {
   timed("1,000 wide for 10,000 generations", () => wide(1000, 10_000, 1_000_000))
   timed("the same, under a tight limit", () => wide(1000, 10_000, 5000))
   timed("a million wide for 5 generations", () => wide(1_000_000, 5, 1_500_000))
+  verify(timed("a million below 1,000 forks", () => comb()) < 10s, "it takes under ten seconds")
+  timed("a deadline of 200,000, checked at every step", () => deadline(200_000, 50_001, 500_000))
+  timed("1,000 wide for 2,000 decisions", () => tracking(1000, 2000, 30))
+  timed("a million wide for 3 decisions", () => tracking(1_000_000, 3, 2))
 }
