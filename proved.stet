@@ -64,6 +64,7 @@ fn use_every_call<T: Owned>(take generations: List<Generation<T>>, limit: Size) 
   Search { population, .. } = search(generations, limit)
   survivor = population.survivors()[0]
   _ = population.get(survivor, population.parting(survivor, 0))
+  _ = population.branches(0)
 
   // No claim here needs this step. It's what has the laws proved for each type.
   proof use_every_law(population, survivor)

@@ -172,9 +172,73 @@ pub fn Tails.parting(self, first: Candidate, second: Candidate) -> Size fails Re
 // Groups the survivors by their ancestor at `position`. Each branch is in rising order, and they
 // come in order of their lowest members. A position outside the history has no branches.
 pub fn Tails.branches(self, position: Int) -> List<List<Candidate>> {
+  claim never panics
+  claim terminates
+  claim result.is_empty() == not (0 <= position < @length)
+  claim every branch in result {
+    branch.size > 0 and is_rising(branch) and @is_branch_of(branch[0], position, branch)
+  }
+
+  claim every j in 0..result.size {
+    every i in 0..j {
+      result[i].size > 0 and result[j].size > 0 and result[i][0] < result[j][0]
+    }
+  }
+
+  claim if 0 <= position < @length {
+    every candidate: Candidate {
+      if @is_survivor(candidate) {
+        any branch in result { branch.has(candidate) }
+      }
+    }
+  }
+
   if not 0 <= position < @length { return [] }
-  if position < @released_count() { return [@survivors()] }
-  @survivors().group_by(survivor => @ancestor_slot(survivor, position)).values()
+  survivors = @survivors()
+  if position < @released_count() {
+    proof all_share_released_ancestors(self, survivors[0])
+    return [survivors]
+  }
+
+  var ancestors = List<Slot?>()
+  for candidate in 0..@tips.size {
+    invariant ancestors.size == candidate
+    invariant every other, ancestor in ancestors {
+      (ancestor is not none) == @is_survivor(other)
+        and if ancestor is some(slot) { slot == @ancestor(other, position) }
+    }
+
+    ancestors.push(if @is_survivor(candidate) { @ancestor_slot(candidate, position) } else { none })
+  }
+
+  group_by_slot(ancestors)
+}
+
+// Groups the candidates that have the same slot, and leaves out those that have none.
+fn group_by_slot(slots: [Slot?]) -> List<List<Candidate>> {
+  claim are_groups(result, slots, slots.size)
+
+  var groups = List<List<Candidate>>(), places = Map<Slot, Size>()
+  for candidate, found in slots {
+    invariant are_groups(groups, slots, candidate)
+    invariant every slot, place in places {
+      place < groups.size and slots[groups[place][0]] == slot
+    }
+
+    invariant every place, group in groups {
+      slots[group[0]] is some(slot) and places.get(slot) == place
+    }
+
+    slot = found else continue
+    if places.get(slot) is some(place) {
+      groups[place].push(candidate)
+    } else {
+      places[slot] = groups.size
+      groups.push([candidate])
+    }
+  }
+
+  groups
 }
 
 // Replaces the survivors with `children`, which are numbered from 0 in the order given. A survivor
@@ -470,6 +534,9 @@ fn Tails.tip(self, candidate: Candidate) -> Slot fails Refusal {
 
 // The node that holds a survivor's unreleased item at `position`.
 fn Tails.ancestor_slot(self, survivor: Candidate, position: Size) -> Slot {
+  proved require @is_survivor(survivor) and @released().size <= position < @length
+  claim result == @ancestor(survivor, position)
+
   @tree.ancestor(survivor_tip(@tips, survivor), position + 1)
 }
 
@@ -498,6 +565,23 @@ pub spec fn Tails.slot_count(self) -> Int { @tree.slot_count() }
 pub spec fn Tails.ancestor(self, survivor: Int, position: Int) -> Int {
   path = @tree.path(slot_of(@tips, survivor))
   if 0 <= position < path.size - 1 { path[position + 1] } else { -1 }
+}
+
+// Whether `members` has just the survivors that share this one's ancestor at `position`, each once.
+pub spec fn Tails.is_branch_of(self, survivor: Int, position: Int, members: [Candidate]) -> Bool {
+  (every j in 0..members.size {
+    every i in 0..j { members[i] != members[j] }
+  })
+    and every other: Candidate {
+      members.has(other)
+        == (@is_survivor(other) and @ancestor(other, position) == @ancestor(survivor, position))
+    }
+}
+
+pub spec fn is_rising(candidates: [Candidate]) -> Bool {
+  every j in 0..candidates.size {
+    every i in 0..j { candidates[i] < candidates[j] }
+  }
 }
 
 // Whether all that has changed since `before` is that some survivors were dropped, and `items` were
@@ -533,6 +617,25 @@ pub spec fn Tails.is_best(self, scores: [F64], best: Int) -> Bool {
       score < scores[best] or (score == scores[best] and best <= other)
     }
   }
+}
+
+// Whether these are the groups, by slot, of the first `count` candidates.
+spec fn are_groups(groups: [List<Candidate>], slots: [Slot?], count: Int) -> Bool {
+  count <= slots.size
+    and (every group in groups {
+      group.size > 0 and 0 <= group[0] < count and slots[group[0]] is not none and is_rising(group)
+    })
+    and (every group in groups {
+      every other: Candidate {
+        group.has(other) == (0 <= other < count and slots[other] == slots[group[0]])
+      }
+    })
+    and (every j in 0..groups.size {
+      every i in 0..j { groups[i][0] < groups[j][0] }
+    })
+    and every candidate in 0..count {
+      slots[candidate] is none or any group in groups { slots[group[0]] == slots[candidate] }
+    }
 }
 
 spec fn is_ranked(scores: [F64], ranking: [Candidate]) -> Bool {

@@ -33,3 +33,17 @@ proof fn lone_survivor_stores_nothing<T: Owned>(tails: Tails<T>, survivor: Candi
     prove tails.is_survivor(survivor_below(tails, slot))
   }
 }
+
+proof fn all_share_released_ancestors<T: Owned>(tails: Tails<T>, survivor: Candidate) {
+  require tails.is_survivor(survivor)
+
+  claim every other: Candidate {
+    if tails.is_survivor(other) {
+      every position in 0..tails.released().size {
+        tails.ancestor(other, position) == tails.ancestor(survivor, position)
+      }
+    }
+  } by {
+    only_settled_items_are_released(tails, other, survivor)
+  }
+}
