@@ -2,14 +2,16 @@
 //
 // A generic function is proved just for the types that the package gives it. So this file also
 // gives every call and law one type of each kind.
-import ./tails { Candidate, Child, Tails }
+import ./tails { Candidate, Child, Tails, Weighing }
 
-pub data Generation<T: Owned> { children: List<Child<T>>, scores: List<F64> }
+pub type Cutback = prune | decide(Weighing, Size?)
+
+pub data Generation<T: Owned> { children: List<Child<T>>, scores: List<F64>, cutback: Cutback }
 
 // `settled` has each item that a call returned as released.
 type Search<T: Owned> { population: Tails<T>, settled: List<T> }
 
-// Prunes after each step, as a beam search does.
+// Prunes or decides after each step, in any mix, and with any lag.
 fn search<T: Owned>(take generations: List<Generation<T>>, limit: Size) -> Search<T> {
   spec given = old generations
 
@@ -21,7 +23,11 @@ fn search<T: Owned>(take generations: List<Generation<T>>, limit: Size) -> Searc
     invariant population.stored_count() <= limit
 
     settled.append(population.advance(take generation.children))
-    pruned = population.prune(limit, generation.scores)
+    pruned = match generation.cutback {
+      :prune => population.prune(limit, generation.scores)
+      :decide(weighing, lag) => population.decide(generation.scores, weighing, lag, limit)
+    }
+
     settled.append(take pruned.released)
   }
 

@@ -6,10 +6,10 @@
 
 pub module
 
-part decide, laws, proofs/tails
+part decide, laws, proofs/decide, proofs/tails
 
 import ./jumps { are_skewed, bits, next_jump, searches_are_short, stay_skewed }
-import ./lineup { Lineup, Run }
+import ./lineup { Lineup, Run, have_no_negatives, have_scores, is_sum, is_weighed }
 import ./tree { Slot, Tree }
 
 // A candidate's number in the newest generation, which is its position in the list that `advance`
@@ -488,6 +488,12 @@ pub fn Tails.prune(edit self, limit: Size, scores: [F64]) -> Pruned<T> fails Ref
 }
 
 fn Tails.check_scores(self, scores: [F64]) fails Refusal {
+  claim succeeds == @can_rank_by(scores)
+  claim if scores.size != @candidate_count() { fails :wrong_score_count }
+  claim if fails and scores.size == @candidate_count() {
+    fails :nan_score(named) and @is_survivor(named) and scores[named].is_nan()
+  }
+
   if scores.size != @tips.size { fail :wrong_score_count }
   for candidate, score in scores {
     if score.is_nan() and @is_survivor(candidate) { fail :nan_score(candidate) }
@@ -569,13 +575,16 @@ pub spec fn Tails.ancestor(self, survivor: Int, position: Int) -> Int {
 
 // Whether `members` has just the survivors that share this one's ancestor at `position`, each once.
 pub spec fn Tails.is_branch_of(self, survivor: Int, position: Int, members: [Candidate]) -> Bool {
-  (every j in 0..members.size {
-    every i in 0..j { members[i] != members[j] }
-  })
-    and every other: Candidate {
-      members.has(other)
-        == (@is_survivor(other) and @ancestor(other, position) == @ancestor(survivor, position))
-    }
+  has_no_repeats(members) and every other: Candidate {
+    members.has(other)
+      == (@is_survivor(other) and @ancestor(other, position) == @ancestor(survivor, position))
+  }
+}
+
+pub spec fn has_no_repeats(candidates: [Candidate]) -> Bool {
+  every j in 0..candidates.size {
+    every i in 0..j { candidates[i] != candidates[j] }
+  }
 }
 
 pub spec fn is_rising(candidates: [Candidate]) -> Bool {

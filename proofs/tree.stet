@@ -28,7 +28,7 @@ proof fn stay_apart<T: Owned>(tree: Tree<T>, a: Slot, b: Slot, parted: Int) {
 }
 
 // The depth at which two nodes' paths fork, found one parent at a time.
-spec fn fork_by_parents<T: Owned>(tree: Tree<T>, a: Slot, b: Slot) -> Int {
+internal spec fn fork_by_parents<T: Owned>(tree: Tree<T>, a: Slot, b: Slot) -> Int {
   require tree.has(a), tree.has(b), tree.depth(a) == tree.depth(b)
   decreases tree.depth(a)
 
