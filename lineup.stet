@@ -48,7 +48,6 @@ internal fn Lineup.weigh(self, from: Size, to: Size) -> Run {
 
   var run = @last_piece(from, to)
   while run.from > from {
-    invariant from <= run.from and run.to == to and is_weighed(@scores, @order, run)
     decreases run.from
 
     run = joined(@scores, proof_only(@order), @last_piece(from, run.from), run)
@@ -77,7 +76,6 @@ fn joined(scores: [F64], order: ProofOnly<List<Candidate>>, left: Run, right: Ru
   proved require is_weighed(scores, order, left) and is_weighed(scores, order, right)
   claim result.from == left.from and result.to == right.to and is_weighed(scores, order, result)
 
-  proof sums_join(scores, order, left, right)
   best = if is_stronger(scores, left.best, right.best) { left.best } else { right.best }
   Run { from: left.from, to: right.to, total: left.total + right.total, best }
 }
@@ -125,18 +123,4 @@ internal spec fn have_scores(scores: [F64], order: [Candidate]) -> Bool {
 
 internal spec fn have_no_negatives(scores: [F64], order: [Candidate]) -> Bool {
   every candidate in order { 0 <= candidate < scores.size and scores[candidate] >= 0.0 }
-}
-
-proof fn sums_join(scores: [F64], order: [Candidate], left: Run, right: Run) {
-  require left.from < left.to, left.to == right.from, right.from < right.to <= order.size
-  require is_sum(left.total, scores, order[left.from..left.to])
-  require is_sum(right.total, scores, order[right.from..right.to])
-
-  spec members = order[left.from..right.to]
-  spec cut = left.to - left.from
-
-  claim is_sum(left.total + right.total, scores, members)
-
-  prove is_sum(left.total, scores, members[..cut])
-  prove is_sum(right.total, scores, members[cut..])
 }

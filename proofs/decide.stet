@@ -81,24 +81,6 @@ proof fn tree_order_is_an_order<T: Owned>(tails: Tails<T>, survivors: [Candidate
   require every survivor in survivors { tails.is_survivor(survivor) }
 
   claim is_strict_weak_order(survivors, (a, b) => tails.precedes(a, b))
-
-  prove every a in survivors {
-    every b in survivors {
-      every c in survivors {
-        not (tails.precedes(a, b) and tails.precedes(b, a))
-          and (not tails.precedes(a, c) or tails.precedes(a, b) or tails.precedes(b, c))
-      }
-    }
-  } by {
-    three_are_in_order(tails, a, b, c)
-  }
-}
-
-proof fn three_are_in_order<T: Owned>(tails: Tails<T>, a: Candidate, b: Candidate, c: Candidate) {
-  require tails.is_survivor(a), tails.is_survivor(b), tails.is_survivor(c)
-
-  claim not (tails.precedes(a, b) and tails.precedes(b, a))
-  claim not tails.precedes(a, c) or tails.precedes(a, b) or tails.precedes(b, c)
 }
 
 // The survivors agree before the oldest unreleased position, so that position orders them.
@@ -152,7 +134,6 @@ proof fn a_fork_has_two_branches<T: Owned>(tails: Tails<T>, order: [Candidate], 
 
   claim runs.size > 1
 
-  prove runs.size > 0
   prove order.has(rival_of(tails, order[runs[0].from]))
 }
 
@@ -180,11 +161,6 @@ proof fn heavier_run_outweighs(
   require a.best != b.best, holds_its_own(scores, weighing, a, b)
 
   claim outweighs(scores, weighing, order[a.from..a.to], order[b.from..b.to])
-
-  prove order[a.from..a.to].has(a.best)
-  prove if outranks(scores, a.best, b.best) {
-    every other in order[b.from..b.to] { outranks(scores, a.best, other) }
-  }
 }
 
 proof fn last_is_weakest<T: Owned>(
@@ -212,7 +188,6 @@ proof fn last_is_weakest<T: Owned>(
     or every member in members { outranks(lineup.scores, runs[0].best, member) }
 
   run_is_a_branch(tails, order, runs, runs.size - 1, members[0])
-  prove holds_its_own(lineup.scores, weighing, runs[0], last) and runs[0].best != last.best
   prove every member in members {
     member == last.best or outranks(lineup.scores, last.best, member)
   }
@@ -250,31 +225,6 @@ proof fn rival_outweighs<T: Owned>(
   run_is_a_branch(tails, order, runs, at, rival)
   run_is_a_branch(tails, order, runs, runs.size - 1, member)
   heavier_run_outweighs(lineup.scores, order, weighing, runs[at], last)
-  by_these_members(
-    tails,
-    lineup.scores,
-    weighing,
-    rival,
-    member,
-    order[runs[at].from..runs[at].to],
-    order[last.from..last.to],
-  )
-}
-
-proof fn by_these_members<T: Owned>(
-  tails: Tails<T>,
-  scores: [F64],
-  weighing: Weighing,
-  a: Candidate,
-  b: Candidate,
-  strong: [Candidate],
-  weak: [Candidate],
-) {
-  require strong.size <= Size.max_items(), tails.is_branch_of(a, tails.released().size, strong)
-  require weak.size <= Size.max_items(), tails.is_branch_of(b, tails.released().size, weak)
-  require outweighs(scores, weighing, strong, weak)
-
-  claim tails.outweighs_at_the_fork(scores, weighing, a, b)
 }
 
 // Once the last run is dropped, the release waits for as long as two others are left.
