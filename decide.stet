@@ -255,10 +255,7 @@ fn is_heavier(scores: [F64], weighing: Weighing, a: Run, b: Run) -> Bool {
 
 fn members_of(order: [Candidate], branch: Run) -> List<Candidate> {
   proved require has_no_repeats(order) and branch.from < branch.to <= order.size
-  claim is_rising(result) and result.size > 0
-  claim every candidate: Candidate {
-    result.has(candidate) == order[branch.from..branch.to].has(candidate)
-  }
+  claim is_rising(result) and result.size > 0 and are_members(result, order, branch)
 
   order[branch.from..branch.to].sorted()
 }

@@ -166,6 +166,11 @@ internal fn Tree.fork_depth(self, first: Slot, second: Slot) -> Size {
 
     decreases @depth(a)
 
+    // This step and the next `prove` let an importer's release see that the search returns, which
+    // it needs for the sort in a decision.
+    prove a != @root and b != @root
+    spec depth_before = @depth(a)
+
     (jump_a, jump_b) = (@nodes[a].jump, @nodes[b].jump)
     proof if jump_a.depth == jump_b.depth and jump_a.depth > @depth(@root) {
       on_path(self, a, jump_a.depth)
@@ -176,6 +181,9 @@ internal fn Tree.fork_depth(self, first: Slot, second: Slot) -> Size {
     stays_apart = jump_a.depth == jump_b.depth and jump_a.slot != jump_b.slot
     by_jump = stays_apart and jump_a.depth > @depth(@root)
     (a, b) = (@move_up(a, by_jump), @move_up(b, by_jump))
+
+    // Only an importer's release needs this.
+    prove @has(a) and @has(b) and @depth(a) == @depth(b) and @depth(a) < depth_before
   }
 
   @depth(a)

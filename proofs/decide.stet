@@ -26,6 +26,12 @@ spec fn Tails.is_sorted_at_the_fork(self, order: [Candidate]) -> Bool {
   }
 }
 
+spec fn are_members(members: [Candidate], order: [Candidate], run: Run) -> Bool {
+  run.from < run.to <= order.size
+    and (every member in members { order[run.from..run.to].has(member) })
+    and every i in run.from..run.to { members.has(order[i]) }
+}
+
 // Whether these runs have all the survivors, and no one else.
 spec fn Tails.are_in(self, order: [Candidate], runs: [Run]) -> Bool {
   (every candidate: Candidate {
@@ -177,9 +183,7 @@ proof fn last_is_weakest<T: Owned>(
   require runs.size > 1, has_no_repeats(order), are_ranked(lineup, weighing, runs)
   require tails.are_in(order, runs), tails.are_parted(order, runs)
   require is_rising(members), members.size > 0
-  require every candidate: Candidate {
-    members.has(candidate) == order[last.from..last.to].has(candidate)
-  }
+  require are_members(members, order, last)
 
   claim tails.is_weakest_branch(lineup.scores, weighing, members)
   claim tails.is_branch_of(members[0], position, members)
@@ -241,9 +245,7 @@ proof fn the_rest_remain<T: Owned>(
 
   require runs.size > 1, has_no_repeats(order)
   require before.are_in(order, runs), before.are_parted(order, runs)
-  require every candidate: Candidate {
-    members.has(candidate) == order[last.from..last.to].has(candidate)
-  }
+  require are_members(members, order, last)
 
   require tails.continues_from(before, released)
   require every candidate: Candidate {
