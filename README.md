@@ -1,5 +1,5 @@
 # tails
-A population of growing sequences that fork and die in generations, as in a beam search or a particle tracker. It stores shared history once, frees abandoned branches, and hands you the prefix from which all the survivors descend. Under a memory limit, it can force a decision by dropping the weakest.
+A population of growing sequences that fork and die in generations, as in a beam search or a particle tracker. It stores shared history once, frees abandoned branches, and hands you the prefix from which all the survivors descend. Under a memory limit or a deadline, it can force a decision by dropping the weakest candidates or the weakest whole branches.
 
 Add it to your project with `stet add PATH/TO/THIS/FOLDER local/tails`.
 
@@ -27,37 +27,83 @@ fn main() {
 
 demo/main.stet is a whole beam search, which `stet build demo/main.stet -o tmp/demo && tmp/demo` builds and runs.
 
+## Deciding by a deadline
+This tracker follows a boat that moves at most one lane at a time. It has to commit to each lane within two steps.
+
+```stet
+import local/tails { Child, Tails }
+
+data Particle { parent: Int, lane: Int, weight: F64 }
+
+fn main() {
+  var tracks = Tails<Int>.new(), course = List<Int>()
+  var particles: List<Particle> = [Particle { parent: 0, lane: 0, weight: 1.0 }]
+  for reading in [1, 2, 9, 4, 4, 3] {
+    var next = List<Particle>()
+    for parent in tracks.survivors() {
+      from = particles[parent]
+      for lane in from.lane - 1..=from.lane + 1 {
+        next.push(Particle { parent, lane, weight: from.weight / F64(1 + (reading - lane).pow(2)) })
+      }
+    }
+
+    // Keep the weights adding up to 1, or in a long run they would all round to 0.
+    total = next.sum(particle => particle.weight)
+    particles = next.map(particle => Particle { ..particle, weight: particle.weight / total })
+
+    course += tracks.advance(particles.map(p => Child { parent: p.parent, item: p.lane }))
+    decided = tracks.decide(particles.map(particle => particle.weight), :by_total, lag: 2)
+    course += decided.released
+  }
+
+  Console.print("{course} after {tracks.length} steps")  // [1, 2, 3, 4] after 6 steps
+}
+```
+
+A *branch* is all the survivors that have the same ancestor at some position. `decide` drops the weakest whole branch at the oldest unreleased position, and goes on until at most `lag` positions are unreleased and at most `limit` items are stored. You can give either, both or neither. There are two ways to weigh a branch:
+- `:by_best` suits a beam search. A branch is as strong as its best member, ranked as `prune` ranks candidates.
+- `:by_total` suits a particle filter. A branch is as strong as the sum of its members' scores, and equal totals are settled by best. Give it weights and not their logarithms, since it refuses a negative or infinite score. It adds floats in an order of its own, so rounding can separate totals that are equal on paper, but the same calls always give the same answer.
+
+**Prune** when you only need to save memory, and want to keep the highest scores. It never drops a candidate that outscores one that it keeps. But it thins every branch and seldom ends one, so it does little to release items sooner, and it may drop nearly everyone to get at one long branch.
+
+**Decide** when items have to come out by a deadline, or when you'd rather lose a few whole branches than thin them all. A weak candidate in a strong branch then outlives a better one in a weak branch. By best, the best candidate always stays. **By total, even the best single candidate can be dropped,** if another branch's scores add up to more than its branch's do.
+
+## The calls
 | Call | What it does | Time |
 |-|-|-|
 | `advance(children)` | Replaces the survivors with their children, and returns the items that this releases. | Amortized constant for each candidate, and log n for each item released |
 | `prune(limit, scores)` | Drops the weakest until at most `limit` items are stored, and returns `dropped` and `released`. In a tie, the higher number goes first. A limit of 0 leaves only the strongest, and releases all its items. | A sort of the survivors if it's over the limit, then as for `advance` |
+| `decide(scores, weighing, lag, limit)` | Drops the weakest whole branches until `lag` and `limit` are met, and returns `dropped` and `released`. The dropped come branch by branch, and each branch in rising order. A lag of 0 leaves one survivor, and releases all its items. | Constant for each score if it drops nothing. Otherwise about a sort of the survivors, with log n for each comparison, then as for `advance` |
+| `branches(position)` | Lists the branches at a position, each in rising order, and in order of their lowest members. A released position has one, and a position outside the history has none. | log n for each candidate |
 | `get(candidate, position)` | Reads one item, counting from the start of the history. It returns none for a position that's released or out of range. | log n |
 | `tail(candidate)` | Copies a survivor's unreleased items. | n |
 | `parting(a, b)` | Returns the first position at which two survivors have different ancestors. | log n |
-| `survivors()` | Lists the candidates that pruning hasn't dropped. | Constant for each candidate |
+| `survivors()` | Lists the candidates that haven't been dropped. | Constant for each candidate |
 | `is_survivor(candidate)`, `length`, `released_count()`, `stored_count()` | Report the state. | Constant |
 
 For `tail`, n is the tail's length. In log n, it's the longest that the tails have been, however much has been released.
 
-- `advance` and `prune` each return a released item just once, so keep what both return.
-- A candidate's number lasts until the next `advance`, which gives it to someone else. Pruning doesn't renumber.
+- You can mix `advance`, `prune` and `decide` in any order. A released item is returned just once, so keep what all three return.
+- A candidate's number lasts until the next `advance`, which gives it to someone else. Pruning and deciding don't renumber.
 - Agreement is by descent. Two children that add equal items are still different ancestors.
-- A call fails with a `Refusal` if it names a candidate that isn't a survivor, if a step has no children, or if the scores are too few, too many or NaN for a survivor.
+- A call fails with a `Refusal` if it names a candidate that isn't a survivor, if a step has no children, or if the scores are too few, too many or NaN for a survivor. A decision by total also fails if a survivor's score is negative or infinite.
 - A refused `advance` doesn't hand back its children. If your items can't be copied, check each parent with `is_survivor` first.
-- A freed item is dropped at once, and its slot is used again. The list of slots doesn't shrink. If you prune after each step, it needs at most the limit, plus the largest generation, plus one.
+- A freed item is dropped at once, and its slot is used again. The list of slots doesn't shrink. If you prune, or decide with a limit, after each step, it needs at most the limit, plus the largest generation, plus one.
 
 ## What's proved
-- A child's history is its parent's plus its item, and pruning leaves the histories of those it keeps alone. All that the calls have released, joined to a survivor's `tail`, is its history, and `get` reads from that history.
+- A child's history is its parent's plus its item, and pruning and deciding leave the histories of those they keep alone. All that the calls have released, joined to a survivor's `tail`, is its history, and `get` reads from that history.
 - An item is released only once all the survivors descend from it, and by the very call that makes that so.
 - The stored items are exactly the unreleased ancestors of survivors, each stored once.
-- `parting` returns the first position at which the two have different ancestors.
+- `parting` returns the first position at which the two have different ancestors. `branches` lists every survivor once, in the order given above, with just those that have the same ancestor.
 - Pruning names every candidate that it drops, and no other. It drops the weakest first, meets the limit, stops once it has, and never drops the best, so it always leaves a survivor. With a limit of 0, the best's whole history is released.
-- A step fills the vacant slots before it makes new ones, and pruning makes none. So a search that prunes after each step stays within the number of slots given above.
+- A decision meets both its lag and its limit, drops nothing once it has, and leaves a survivor. It names every candidate that it drops, once, and no other.
+- A decision drops only whole branches, each the weakest at the oldest unreleased position. A total is a floating-point sum of just that branch's scores, in some order. All that a dropped candidate shared with a kept one has been released, and by best, the best candidate is never dropped.
+- A step fills the vacant slots before it makes new ones, and pruning and deciding make none. So a search that prunes, or decides with a limit, after each step stays within the number of slots given above.
 - `get` makes at most 3b + 3 moves through the tree, and `parting` finds its answer in at most 3b + 4 for each of its two survivors. Here b is the number of binary digits in the longest that the tails have been, counting a step's new item before that step releases anything. For a tail of a million, `get` makes at most 63.
 - A call is refused in just the cases above, and then leaves the population as it was. Its `Refusal` gives a true reason, and any candidate that it names is one at fault.
-- `advance`, `prune`, `get`, `tail` and `parting` always end, and don't panic unless memory runs out or a history passes 2^56 items.
+- `advance`, `prune`, `decide`, `branches`, `get`, `tail` and `parting` always end, and don't panic unless memory runs out or a history passes 2^56 items.
 
-The claims are in tails.stet, laws.stet and proved.stet.
+The claims are in tails.stet, decide.stet, laws.stet and proved.stet.
 
 ## Where the proofs stop
 - Stet proves generic code for one type at a time. proved.stet has the claims proved for five kinds of item: an Int, a Text, an optional, a record that holds a float and a list, and an item that can't be copied, which has no `tail`. When a claim of your own needs them, Stet looks for the proofs again in your project, for your type.
@@ -65,6 +111,6 @@ The claims are in tails.stet, laws.stet and proved.stet.
 - The proofs rely on the standard library, as for its sort.
 
 ## What's only tested
-The wording of a `Refusal` is only tested, and so is when an item's cleanup runs. So is speed, beyond that count of moves. test/scale.stet runs a million generations that never settle, copies a tail that long, reads long tails while the released prefix grows under them, and runs generations of a million candidates. tests/model.tests also compares every call with a model that keeps a whole copy of each history.
+The wording of a `Refusal` is only tested, and so are the order of a decision's `dropped` and when an item's cleanup runs. So is speed, beyond that count of moves. test/scale.stet runs a million generations that never settle, copies a tail that long, reads long tails while the released prefix grows under them, runs generations of a million candidates, and decides among a million that hang below 1,000 forks. tests/model.tests also compares every call with a model that keeps a whole copy of each history.
 
-test/importers.sh adds the package to a new project, and releases and runs the example above. It does the same for a program with Text, record and uncopyable items, which also proves a claim of its own from the package's.
+test/importers.sh adds the package to a new project, and releases and runs the examples above. It does the same for a program with Text, record and uncopyable items, which also proves a claim of its own from the package's. slow/deciders.sh does that for `decide` and `branches`. It takes a minute or more, so run it by hand, from this folder, after you change them or their proofs.

@@ -21,12 +21,15 @@ expect_release_to_print() {
   diff "$work/expected" "$work/printed"
 }
 
-echo "The README's example prints what its comments say."
-sed -n '/^```stet$/,/^```$/p' "$package/README.md" | sed '1d;$d' > src/main.stet
-sed -n 's|.*Console\.print.*  // ||p' src/main.stet | expect_release_to_print
-test -s "$work/printed"
+for example in 1 2; do
+  echo "The README's example $example prints what its comments say."
+  awk -v wanted="$example" '/^```$/ { inside = 0 } inside; /^```stet$/ { inside = ++seen == wanted }' \
+    "$package/README.md" > src/main.stet
+  sed -n 's|.*Console\.print.*  // ||p' src/main.stet | expect_release_to_print
+  test -s "$work/printed"
+done
 
-echo "Every call works with Text, record and uncopyable items, and a user's own claim is proved."
+echo "Stepping, reading and pruning work with Text, record and uncopyable items, and a user's own claim is proved."
 cat > src/main.stet <<'END'
 import local/tails { Child, Tails }
 
