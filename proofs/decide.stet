@@ -192,6 +192,8 @@ proof fn last_is_weakest<T: Owned>(
     or every member in members { outranks(lineup.scores, runs[0].best, member) }
 
   run_is_a_branch(tails, order, runs, runs.size - 1, members[0])
+
+  // So whoever outranks the last run's best outranks all of its members.
   prove every member in members {
     member == last.best or outranks(lineup.scores, last.best, member)
   }
