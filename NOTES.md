@@ -1,7 +1,10 @@
 # Notes
 
 ## Open questions
-None.
+- What should a pruning do when every survivor is below its floor? The ticket drops all those below
+  it, but rule 6 always leaves a survivor, and without one no step could follow. So the strongest
+  stays, and as it's then alone, all its items are released, which can't be undone. Would you rather
+  have such a call refused?
 
 ## Rules that always hold
 1. Every survivor reads back its full history when its tail is joined to the released prefix.
@@ -12,7 +15,8 @@ None.
    same branch just where they have the same ancestor.
 5. A pruning or a decision names every candidate that it drops, and no other.
 6. Pruning meets the limit, drops the weakest candidates first, one at a time, and always leaves a
-   survivor.
+   survivor. It drops every survivor that's below its floor, except the strongest of all. One that
+   scores at least the floor is dropped only while the limit is exceeded.
 7. A decision meets both its lag and its limit, drops nothing once it has, and always leaves a
    survivor.
 8. A decision drops only whole branches, each the weakest at the oldest unreleased position.
@@ -24,10 +28,12 @@ None.
 12. A decision that drops nothing costs only the check of its scores. Any other, or a list of
     branches, costs at most about a sort of the survivors, with a logarithmic lookup for each
     comparison, plus what it frees and releases.
+13. A pruning that drops nothing costs only the check of its scores. Any other costs about a sort of
+    the survivors, plus what it frees and releases.
 
 ## Other rules
-- A limit counts items, not bytes, and applies only to the call that's given it. A step never drops
-  a candidate by itself.
+- A limit counts items, not bytes. A limit or a floor applies only to the call that's given it. A
+  step never drops a candidate by itself.
 - Pruning and deciding check their scores even when nothing needs dropping, so a bad call shows up
   at once.
 - A candidate that has already been dropped still needs a place among the scores, but its score is
@@ -35,4 +41,6 @@ None.
   decision by total.
 - If pruning would refuse the scores, a decision gives the same reason, even if another score is
   negative or infinite.
+- A floor that's NaN is refused even when nothing needs dropping. If the scores would be refused
+  too, their reason is the one given.
 - Finite scores can add up to an infinite total. That isn't refused, and two such totals tie.
