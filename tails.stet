@@ -32,6 +32,7 @@ pub type Refusal =
   | wrong_score_count
   | nan_score(Candidate)
   | negative_or_infinite_score(Candidate)
+  | nan_floor
 
 Refusal is Shown {
   fn text(self) -> Text {
@@ -42,6 +43,7 @@ Refusal is Shown {
       :nan_score(candidate) => "candidate {candidate}'s score isn't a number"
       :negative_or_infinite_score(candidate) =>
         "candidate {candidate}'s score is negative or infinite, so it can't count toward a total"
+      :nan_floor => "the floor isn't a number"
     }
   }
 }
@@ -398,24 +400,29 @@ fn cut_childless<T: Owned>(
 // Drops the weakest survivors, one at a time, until at most `limit` items are stored. A lone
 // survivor's items are all released, so any limit can be met, and 0 forces a final decision.
 //
+// Those that score below `floor` are dropped even if the limit is met. But the strongest always
+// stays, so if all are below the floor, it's left alone and all its items are released.
+//
 // `scores` has a score for each candidate of the newest generation, and higher is stronger. Of two
 // that tie, the one with the lower number is stronger. Those that are kept keep their numbers.
-pub fn Tails.prune(edit self, limit: Size, scores: [F64]) -> Pruned<T> fails Refusal {
+pub fn Tails.prune(edit self, limit: Size, scores: [F64], floor: F64? = none) -> Pruned<T>
+    fails Refusal {
   spec start = old self
+  spec can_rank = start.can_rank_by(scores)
 
   claim never panics
   claim terminates
-  claim succeeds
-    == (scores.size == start.candidate_count() and every candidate, score in scores {
-      not (start.is_survivor(candidate) and score.is_nan())
-    })
-
+  claim succeeds == (can_rank and not (floor is some(least) and least.is_nan()))
   claim if scores.size != start.candidate_count() { fails :wrong_score_count }
-  claim if fails and scores.size == start.candidate_count() {
+  claim if not can_rank and scores.size == start.candidate_count() {
     fails :nan_score(named) and start.is_survivor(named) and scores[named].is_nan()
   }
 
-  claim if fails or start.stored_count() <= limit { identical(self, start) }
+  claim if fails and can_rank { fails :nan_floor }
+  claim if fails or (start.stored_count() <= limit and start.clears(scores, floor)) {
+    identical(self, start)
+  }
+
   claim if succeeds {
     @stored_count() <= limit and @continues_from(start, result.released)
   }
@@ -443,7 +450,7 @@ pub fn Tails.prune(edit self, limit: Size, scores: [F64]) -> Pruned<T> fails Ref
     }
   }
 
-  // However tight the limit, the best candidate is never lost.
+  // However tight the limit or high the floor, the best candidate is never lost.
   claim if succeeds {
     every best in 0..scores.size {
       if start.is_best(scores, best) { @is_survivor(best) }
@@ -462,16 +469,22 @@ pub fn Tails.prune(edit self, limit: Size, scores: [F64]) -> Pruned<T> fails Ref
     }
   }
 
-  // None went once the limit was met, since each went by its own call of `drop`.
-  claim before Tails<T>.drop(tails, _, _) { tails.stored_count() > limit }
+  // Once the limit was met, only those below the floor went, since each went by a call of `drop`.
+  claim before Tails<T>.drop(tails, dropped, _) {
+    tails.stored_count() > limit or not reaches(scores, dropped, floor)
+  }
+
   claim if succeeds { Tails<T>.drop.calls.size == result.dropped.size }
 
   @check_scores(scores)
+  if floor is some(least) and least.is_nan() { fail :nan_floor }
+
   var pruned = Pruned<T> { dropped: [], released: [] }
-  if @stored_count() <= limit { return pruned }
+  if @stored_count() <= limit and not @has_survivor_below(scores, floor) { return pruned }
 
   var ranking = @strongest_first(scores)
-  while @stored_count() > limit {
+  while @stored_count() > limit
+      or (ranking.size > 1 and is_below(scores[ranking[ranking.size - 1]], floor)) {
     invariant @continues_from(start, pruned.released) and ranking.size > 0
     invariant is_ranked(scores, ranking)
     invariant every candidate: Candidate { ranking.has(candidate) == @is_survivor(candidate) }
@@ -499,6 +512,17 @@ fn Tails.check_scores(self, scores: [F64]) fails Refusal {
     if score.is_nan() and @is_survivor(candidate) { fail :nan_score(candidate) }
   }
 }
+
+fn Tails.has_survivor_below(self, scores: [F64], floor: F64?) -> Bool {
+  least = floor else return false
+  for candidate, score in scores {
+    if score < least and @is_survivor(candidate) { return true }
+  }
+
+  false
+}
+
+fn is_below(score: F64, floor: F64?) -> Bool { floor is some(least) and score < least }
 
 // Returns the items that this releases. `other` can be any other survivor.
 fn Tails.drop(edit self, survivor: Candidate, other: Candidate) -> List<T> {
@@ -625,6 +649,18 @@ pub spec fn Tails.is_best(self, scores: [F64], best: Int) -> Bool {
     if @is_survivor(other) {
       score < scores[best] or (score == scores[best] and best <= other)
     }
+  }
+}
+
+// Whether a candidate scores at least the floor, if there is one.
+pub spec fn reaches(scores: [F64], candidate: Int, floor: F64?) -> Bool {
+  0 <= candidate < scores.size and if floor is some(least) { scores[candidate] >= least }
+}
+
+// Whether every survivor reaches the floor.
+pub spec fn Tails.clears(self, scores: [F64], floor: F64?) -> Bool {
+  every candidate in 0..scores.size {
+    if @is_survivor(candidate) { reaches(scores, candidate, floor) }
   }
 }
 

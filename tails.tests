@@ -278,6 +278,75 @@ test "a decision ignores the score of a candidate that pruning dropped" {
   expect tails.decide(scores, :by_total, lag: 2) == outcome([1], "b")
 }
 
+test "a floor drops those below it though the limit is met, and applies only to its own call" {
+  var tails = five_survivors()
+  expect tails.prune(12, five_scores, floor: 3.0) == outcome([4, 0], "")
+  expect tails.stored_count() == 8
+  expect tails.prune(12, five_scores, floor: 3.0) == outcome([], "")
+  expect tails.prune(12, [0.0; 5]) == outcome([], "")
+  expect tails.decide(five_scores, :by_total, lag: 2) == outcome([1], "b")
+}
+
+test "a floor that no survivor is below does nothing" {
+  var tails = five_survivors()
+  expect tails.prune(12, five_scores, floor: each(1.0, -F64.infinity())) == outcome([], "")
+  expect tails.prune(12, five_scores) == outcome([], "")
+  expect tails.prune(12, [-F64.infinity(); 5], floor: -F64.infinity()) == outcome([], "")
+  expect view(tails) == view(five_survivors())
+}
+
+test "pruning goes on until it has met both the floor and the limit" {
+  var tails = five_survivors()
+  (limit, floor) = each((7, 2.0), (9, 4.0))
+  expect tails.prune(limit, five_scores, floor) == outcome([4, 0, 3], "")
+  expect tails.stored_count() == 6
+}
+
+test "a floor can be negative, and releases what the dropped held back" {
+  var tails = five_survivors()
+  scores = [-2.0, -F64.infinity(), -1.0, -2.0, -9.0]
+  expect tails.prune(12, scores, floor: -5.0) == outcome([1, 4], "b")
+  expect tails.stored_count() == 5
+  expect tails.prune(12, scores, floor: -1.5) == outcome([3, 0], "f j")
+  expect tails.stored_count() == 0
+}
+
+test "a score equal to the floor isn't below it, and 0 equals -0" {
+  var tails = five_survivors()
+  expect tails.prune(12, [0.0, -0.0, -1.0, 0.0, 0.0], floor: each(0.0, -0.0)) == outcome([2], "")
+  expect tails.stored_count() == 10
+
+  scores = [F64.infinity(), 6.0, 0.0, F64.infinity(), F64.max_value()]
+  expect tails.prune(12, scores, floor: F64.infinity()) == outcome([1, 4], "b e")
+}
+
+test "a floor ignores the score of a candidate that's already dropped" {
+  var tails = five_survivors()
+  expect tails.prune(9, five_scores).dropped == [4]
+  scores = [2.0, 6.0, 4.0, 3.0, each(0.0 / 0.0, -F64.infinity(), 99.0)]
+  expect tails.prune(12, scores, floor: 2.0) == outcome([], "")
+  expect tails.prune(12, scores, floor: 7.0) == outcome([0, 3, 2], "a d i")
+}
+
+test "if every survivor is below the floor, the strongest stays, and the search can go on" {
+  var tails = five_survivors()
+  (limit, floor) = (each(0, 12), each(7.0, F64.infinity()))
+  scores = [2.0, 6.0, 6.0, 3.0, 1.0]
+  expect tails.prune(limit, scores, floor) == outcome([4, 0, 3, 2], "a d i")
+  expect tails.prune(limit, scores, floor) == outcome([], "")
+  expect tails.survivors() == [1] and tails.advance(children([(1, "m")])) == ["m"]
+  expect Tails<Text>.new().prune(limit, [0.0], floor) == outcome([], "")
+}
+
+test "a floor that's NaN changes nothing, and a fault in the scores is named first" {
+  var tails = five_survivors()
+  (limit, floor) = (each(0, 12), 0.0 / 0.0)
+  expect tails.prune(limit, five_scores, floor) fails :nan_floor
+  expect tails.prune(limit, five_scores[..4], floor) fails :wrong_score_count
+  expect tails.prune(limit, [2.0, 6.0, 0.0 / 0.0, 3.0, 1.0], floor) fails :nan_score(2)
+  expect view(tails) == view(five_survivors())
+}
+
 // Candidates 0 to 98 share a long branch, and candidate 99 is alone on another.
 fn lopsided() -> Tails<Int> {
   var tails = Tails<Int>.new()
@@ -306,4 +375,5 @@ test "a refusal says what was wrong" {
   expect "{Refusal.wrong_score_count}".contains("one score for each candidate")
   expect "{Refusal.nan_score(1)}" == "candidate 1's score isn't a number"
   expect "{Refusal.negative_or_infinite_score(2)}".contains("2's score is negative or infinite")
+  expect "{Refusal.nan_floor}" == "the floor isn't a number"
 }
