@@ -41,9 +41,15 @@ fn Model.branches(self, position: Int) -> List<List<Int>> {
   branches
 }
 
-// Returns the candidates that it dropped.
-fn Model.prune(edit self, limit: Int, scores: [F64]) -> List<Int> {
+// Returns the candidates that it dropped. It cuts at the floor first, sparing the strongest.
+fn Model.prune(edit self, limit: Int, scores: [F64], floor: F64?) -> List<Int> {
   var dropped = List<Int>()
+  if floor is some(least) {
+    weakest_first = @survivors.keys().sorted_by(number => (scores[number], -number))
+    dropped = weakest_first[..weakest_first.size - 1].filter(number => scores[number] < least)
+    @survivors.retain((number, _) => not dropped.has(number))
+  }
+
   while @stored_count() > limit {
     weakest = @survivors.keys().min_by(number => (scores[number], -number)) else panic("none left")
     @survivors.retain((number, _) => number != weakest)
@@ -103,10 +109,13 @@ fn Pair.scores(self, seed: u32) -> List<F64> {
   List.filled_by(@generation_size, number => F64((seed >> (number % 16 * 2)) & 3))
 }
 
-fn Pair.prune(edit self, limit: Size, seed: u32) {
+// These fall below, on, between and above the scores.
+const floors = [-F64.infinity(), -0.0, 0.5, 1.0, 2.0, 3.0, 3.5, F64.infinity()]
+
+fn Pair.prune(edit self, limit: Size, seed: u32, floor: F64? = none) {
   scores = @scores(seed)
-  pruned = @real.prune(limit, scores)
-  expect pruned.dropped == @model.prune(limit, scores)
+  pruned = @real.prune(limit, scores, floor)
+  expect pruned.dropped == @model.prune(limit, scores, floor)
   @released.extend(pruned.released)
 }
 
@@ -137,14 +146,14 @@ fn Pair.expect_agreement(self) {
   }
 }
 
-type Step = advance(List<(u8, Item)>) | prune(u8, u32) | decide(u32, Weighing, u8?, u8?)
+type Step = advance(List<(u8, Item)>) | prune(u8, u32, u8?) | decide(u32, Weighing, u8?, u8?)
 
 test "it agrees with the model after each step" (steps: List<Step>) {
   var pair = Pair {}
   for step in steps {
     match step {
       :advance(picks) => pair.advance(picks)
-      :prune(limit, seed) => pair.prune(limit, seed)
+      :prune(limit, seed, pick) => pair.prune(limit, seed, pick.map(i => floors[i % floors.size]))
       :decide(seed, weighing, lag, limit) => pair.decide(seed, weighing, lag, limit)
     }
 
@@ -180,6 +189,23 @@ test "it agrees with the model under a limit that it keeps reaching" {
   }
 
   expect prunings > 10
+}
+
+test "it agrees with the model when a floor and a limit take turns to cut deeper" {
+  var pair = Pair {}, rng = random.new(each(0..4)), by_floor = 0, by_limit = 0
+  for _ in 0..100 {
+    pair.advance(List.filled_by(12, number => (u8(number), Item.all[rng.below(2)])))
+    (limit, seed, floor) = (rng.below(40), u32.wrap(rng.next()), floors[rng.below(floors.size)])
+    was_met = pair.real.stored_count() <= limit
+    pair.prune(limit, seed, floor)
+    pair.expect_agreement()
+
+    kept = pair.real.survivors().size
+    if was_met and kept < 12 { by_floor += 1 }
+    if kept < pair.scores(seed).count(score => score >= floor) { by_limit += 1 }
+  }
+
+  expect by_floor > 10 and by_limit > 10
 }
 
 // Most candidates just continue, so branches fork within branches. A step is now and then followed
