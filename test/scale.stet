@@ -86,6 +86,32 @@ fn wide(width: Size, generations: Size, limit: Size) {
   verify(history == List.filled_by(generations, position => position), "the history is whole")
 }
 
+// One step has a million children, and each one's item is its number.
+fn million_children() -> Tails<Int> {
+  var tails = Tails<Int>.new()
+  _ = tails.advance(List.filled_by(1_000_000, item => Child { parent: 0, item }))
+  tails
+}
+
+fn high_floor() {
+  var tails = million_children()
+  pruned = tails.prune(1_000_000, List.filled_by(1_000_000, i => F64(i)), floor: 999_990.0)
+  verify(pruned.dropped == List.filled_by(999_990, i => i), "those below it go, weakest first")
+  verify(pruned.released.is_empty() and tails.stored_count() == 10, "ten are left")
+}
+
+// After the first pruning, only candidates that it dropped are below the floor. The rest can't
+// afford to sort the survivors.
+fn idle_floor() {
+  var tails = million_children(), rng = random.new(1)
+  scores = List.filled_by(1_000_000, _ => rng.float())
+  below = scores.count(score => score < 0.01)
+  verify(tails.prune(1_000_000, scores, floor: 0.01).dropped.size == below, "those below it go")
+  for _ in 0..200 {
+    verify(tails.prune(1_000_000, scores, floor: 0.01).dropped.is_empty(), "no more go")
+  }
+}
+
 // A million survivors hang below 1,000 forks, each of which has a lone rival. Weighing the million
 // afresh at each fork would take too long.
 fn comb() {
@@ -161,6 +187,8 @@ fn main() {
   timed("1,000 wide for 10,000 generations", () => wide(1000, 10_000, 1_000_000))
   timed("the same, under a tight limit", () => wide(1000, 10_000, 5000))
   timed("a million wide for 5 generations", () => wide(1_000_000, 5, 1_500_000))
+  verify(timed("a million cut to ten by a floor", () => high_floor()) < 10s, "it takes under 10 s")
+  verify(timed("200 floors that drop nothing", () => idle_floor()) < 10s, "they don't sort")
   verify(timed("a million below 1,000 forks", () => comb()) < 10s, "it takes under ten seconds")
   timed("a deadline of 200,000, checked at every step", () => deadline(200_000, 50_001, 500_000))
   timed("1,000 wide for 2,000 decisions", () => tracking(1000, 2000, 30))
