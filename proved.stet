@@ -4,14 +4,14 @@
 // gives every call and law one type of each kind.
 import ./tails { Candidate, Child, Tails, Weighing }
 
-pub type Cutback = prune | decide(Weighing, Size?)
+pub type Cutback = prune(F64?) | decide(Weighing, Size?)
 
 pub data Generation<T: Owned> { children: List<Child<T>>, scores: List<F64>, cutback: Cutback }
 
 // `settled` has each item that a call returned as released.
 type Search<T: Owned> { population: Tails<T>, settled: List<T> }
 
-// Prunes or decides after each step, in any mix, and with any lag.
+// Prunes or decides after each step, in any mix, and with any floor or lag.
 fn search<T: Owned>(take generations: List<Generation<T>>, limit: Size) -> Search<T> {
   spec given = old generations
 
@@ -24,7 +24,7 @@ fn search<T: Owned>(take generations: List<Generation<T>>, limit: Size) -> Searc
 
     settled.append(population.advance(take generation.children))
     pruned = match generation.cutback {
-      :prune => population.prune(limit, generation.scores)
+      :prune(floor) => population.prune(limit, generation.scores, floor)
       :decide(weighing, lag) => population.decide(generation.scores, weighing, lag, limit)
     }
 

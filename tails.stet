@@ -427,6 +427,22 @@ pub fn Tails.prune(edit self, limit: Size, scores: [F64], floor: F64? = none) ->
     @stored_count() <= limit and @continues_from(start, result.released)
   }
 
+  // None is left below the floor, unless it's the best.
+  claim if succeeds {
+    every kept in 0..scores.size {
+      if @is_survivor(kept) { reaches(scores, kept, floor) or start.is_best(scores, kept) }
+    }
+  }
+
+  // If the limit was already met, nobody who reaches the floor is lost.
+  claim if succeeds and start.stored_count() <= limit {
+    every candidate in 0..scores.size {
+      if start.is_survivor(candidate) and reaches(scores, candidate, floor) {
+        @is_survivor(candidate)
+      }
+    }
+  }
+
   // It names just those that it dropped.
   claim if succeeds {
     every candidate: Candidate {
@@ -486,7 +502,7 @@ pub fn Tails.prune(edit self, limit: Size, scores: [F64], floor: F64? = none) ->
   while @stored_count() > limit
       or (ranking.size > 1 and is_below(scores[ranking[ranking.size - 1]], floor)) {
     invariant @continues_from(start, pruned.released) and ranking.size > 0
-    invariant is_ranked(scores, ranking)
+    invariant is_ranked(scores, ranking) and start.is_best(scores, ranking[0])
     invariant every candidate: Candidate { ranking.has(candidate) == @is_survivor(candidate) }
 
     decreases ranking.size
