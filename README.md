@@ -1,5 +1,5 @@
 # tails
-A population of growing sequences that fork and die in generations, as in a beam search or a particle tracker. It stores shared history once, frees abandoned branches, and hands you the prefix from which all the survivors descend. Under a memory limit or a deadline, it can force a decision by dropping the weakest candidates or the weakest whole branches.
+A population of growing sequences that fork and die in generations, as in a beam search or a particle tracker. It stores shared history once, frees abandoned branches, and hands you the prefix from which all the survivors descend. Under a memory limit, a score floor or a deadline, it can force a decision by dropping the weakest candidates or the weakest whole branches.
 
 Add it to your project with `stet add PATH/TO/THIS/FOLDER local/tails`.
 
@@ -26,6 +26,31 @@ fn main() {
 ```
 
 demo/main.stet is a whole beam search, which `stet build demo/main.stet -o tmp/demo && tmp/demo` builds and runs.
+
+## Cutting at a score floor
+Give `prune` a `floor` to drop the survivors that score below it, even if the limit is already met. If the limit is still exceeded after that, pruning goes on as usual. To cut by the floor alone, give a limit that's already met, such as `stored_count()`.
+
+```stet
+import local/tails { Child, Tails }
+
+fn main() {
+  var beam = Tails<Text>.new()
+  _ = beam.advance([Child { parent: 0, item: "the" }, Child { parent: 0, item: "a" }])
+  _ = beam.advance([
+    Child { parent: 0, item: "cat" },
+    Child { parent: 1, item: "cap" },
+    Child { parent: 0, item: "cab" },
+  ])
+
+  pruned = beam.prune(beam.stored_count(), [-1.0, -9.0, -5.0], floor: -5.0)
+  Console.print("dropped {pruned.dropped}")  // dropped [1]
+  Console.print(pruned.released.join(" "))  // the
+}
+```
+
+A floor is a score, so it can be negative or infinite, but not NaN. A score equal to the floor isn't below it, and 0 equals -0, so a floor of minus infinity cuts nothing. It applies only to the call that's given it, and `decide` takes none.
+
+**The strongest survivor always stays, even below the floor.** So if all are below it, the strongest is left alone, and all its items are released. If you'd rather not commit to it then, compare your best score with the floor before you prune.
 
 ## Deciding by a deadline
 This tracker follows a boat that moves at most one lane at a time. It has to commit to each lane within two steps.
@@ -64,7 +89,7 @@ A *branch* is all the survivors that have the same ancestor at some position. `d
 - `:by_best` suits a beam search. A branch is as strong as its best member, ranked as `prune` ranks candidates.
 - `:by_total` suits a particle filter. A branch is as strong as the sum of its members' scores, and equal totals are settled by best. Give it weights and not their logarithms, since it refuses a negative or infinite score. It adds floats in an order of its own, so rounding can separate totals that are equal on paper, but the same calls always give the same answer.
 
-**Prune** when you only need to save memory, and want to keep the highest scores. It never drops a candidate that outscores one that it keeps. But it thins every branch and seldom ends one, so it does little to release items sooner, and it may drop nearly everyone to get at one long branch.
+**Prune** when you only need to save memory or be rid of hopeless candidates, and want to keep the highest scores. It never drops a candidate that outscores one that it keeps. But it thins every branch and seldom ends one, so it does little to release items sooner, and it may drop nearly everyone to get at one long branch.
 
 **Decide** when items have to come out by a deadline, or when you'd rather lose a few whole branches than thin them all. A weak candidate in a strong branch then outlives a better one in a weak branch. By best, the best candidate always stays. **By total, even the best single candidate can be dropped,** if another branch's scores add up to more than its branch's do.
 
@@ -72,7 +97,7 @@ A *branch* is all the survivors that have the same ancestor at some position. `d
 | Call | What it does | Time |
 |-|-|-|
 | `advance(children)` | Replaces the survivors with their children, and returns the items that this releases. | Amortized constant for each candidate, and log n for each item released |
-| `prune(limit, scores)` | Drops the weakest until at most `limit` items are stored, and returns `dropped` and `released`. In a tie, the higher number goes first. A limit of 0 leaves only the strongest, and releases all its items. | A sort of the survivors if it's over the limit, then as for `advance` |
+| `prune(limit, scores, floor)` | Drops the weakest until at most `limit` items are stored and, if there's a `floor`, none but the strongest is below it. Returns `dropped`, weakest first, and `released`. In a tie, the higher number goes first. A limit of 0 leaves only the strongest, and releases all its items. | Constant for each score if it drops nothing. Otherwise a sort of the survivors, then as for `advance` |
 | `decide(scores, weighing, lag, limit)` | Drops the weakest whole branches until `lag` and `limit` are met, and returns `dropped` and `released`. The dropped come branch by branch, and each branch in rising order. A lag of 0 leaves one survivor, and releases all its items. | Constant for each score if it drops nothing. Otherwise about a sort of the survivors, with log n for each comparison, then as for `advance` |
 | `branches(position)` | Lists the branches at a position, each in rising order, and in order of their lowest members. A released position has one, and a position outside the history has none. | log n for each candidate |
 | `get(candidate, position)` | Reads one item, counting from the start of the history. It returns none for a position that's released or out of range. | log n |
@@ -86,7 +111,7 @@ For `tail`, n is the tail's length. In log n, it's the longest that the tails ha
 - You can mix `advance`, `prune` and `decide` in any order. A released item is returned just once, so keep what all three return.
 - A candidate's number lasts until the next `advance`, which gives it to someone else. Pruning and deciding don't renumber.
 - Agreement is by descent. Two children that add equal items are still different ancestors.
-- A call fails with a `Refusal` if it names a candidate that isn't a survivor, if a step has no children, or if the scores are too few, too many or NaN for a survivor. A decision by total also fails if a survivor's score is negative or infinite.
+- A call fails with a `Refusal` if it names a candidate that isn't a survivor, if a step has no children, or if the scores are too few, too many or NaN for a survivor. If the scores pass that check, a pruning still fails if its floor is NaN, and a decision by total if a survivor's score is negative or infinite.
 - A refused `advance` doesn't hand back its children. If your items can't be copied, check each parent with `is_survivor` first.
 - A freed item is dropped at once, and its slot is used again. The list of slots doesn't shrink. If you prune, or decide with a limit, after each step, it needs at most the limit, plus the largest generation, plus one.
 
@@ -95,7 +120,8 @@ For `tail`, n is the tail's length. In log n, it's the longest that the tails ha
 - An item is released only once all the survivors descend from it, and by the very call that makes that so.
 - The stored items are exactly the unreleased ancestors of survivors, each stored once.
 - `parting` returns the first position at which the two have different ancestors. `branches` lists every survivor once, in the order given above, with just those that have the same ancestor.
-- Pruning names every candidate that it drops, and no other. It drops the weakest first, meets the limit, stops once it has, and never drops the best, so it always leaves a survivor. With a limit of 0, the best's whole history is released.
+- Pruning names every candidate that it drops, and no other. It drops the weakest first, meets the limit, and never drops the best, so it always leaves a survivor. With a limit of 0, the best's whole history is released.
+- Pruning leaves no survivor below its floor, except the best. One that scores at least the floor, or any if there's no floor, is dropped only while the limit is exceeded.
 - A decision meets both its lag and its limit, drops nothing once it has, and leaves a survivor. It names every candidate that it drops, once, and no other.
 - A decision drops only whole branches, each the weakest at the oldest unreleased position. A total is a floating-point sum of just that branch's scores, in some order. All that a dropped candidate shared with a kept one has been released, and by best, the best candidate is never dropped.
 - A step fills the vacant slots before it makes new ones, and pruning and deciding make none. So a search that prunes, or decides with a limit, after each step stays within the number of slots given above.
@@ -111,6 +137,6 @@ The claims are in tails.stet, decide.stet, laws.stet and proved.stet.
 - The proofs rely on the standard library, as for its sort.
 
 ## What's only tested
-The wording of a `Refusal` is only tested, and so are the order of a decision's `dropped` and when an item's cleanup runs. So is speed, beyond that count of moves. test/scale.stet runs a million generations that never settle, copies a tail that long, reads long tails while the released prefix grows under them, runs generations of a million candidates, and decides among a million that hang below 1,000 forks. tests/model.tests also compares every call with a model that keeps a whole copy of each history.
+The wording of a `Refusal` is only tested, and so are the order of a decision's `dropped` and when an item's cleanup runs. So is speed, beyond that count of moves. test/scale.stet runs a million generations that never settle, copies a tail that long, reads long tails while the released prefix grows under them, runs generations of a million candidates, cuts a million at a floor, and decides among a million that hang below 1,000 forks. tests/model.tests also compares every call with a model that keeps a whole copy of each history.
 
-test/importers.sh adds the package to a new project, and releases and runs the examples above. It does the same for a program with Text, record and uncopyable items, which also proves a claim of its own from the package's. slow/deciders.sh does that for `decide` and `branches`. It takes a minute or more, so run it by hand, from this folder, after you change them or their proofs.
+test/importers.sh adds the package to a new project, and releases and runs the examples above. It does the same for a program with Text, record and uncopyable items, which also proves a claim of its own from the package's. test/pruners.sh does that for claims about `prune`, and slow/deciders.sh for `decide` and `branches`. That one takes a minute or more, so run it by hand, from this folder, after you change them or their proofs.

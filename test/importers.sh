@@ -21,7 +21,7 @@ expect_release_to_print() {
   diff "$work/expected" "$work/printed"
 }
 
-for example in 1 2; do
+for example in 1 2 3; do
   echo "The README's example $example prints what its comments say."
   awk -v wanted="$example" '/^```$/ { inside = 0 } inside; /^```stet$/ { inside = ++seen == wanted }' \
     "$package/README.md" > src/main.stet
