@@ -116,27 +116,40 @@ For `tail`, n is the tail's length. In log n, it's the longest that the tails ha
 - A freed item is dropped at once, and its slot is used again. The list of slots doesn't shrink. If you prune, or decide with a limit, after each step, it needs at most the limit, plus the largest generation, plus one.
 
 ## What's proved
-- A child's history is its parent's plus its item, and pruning and deciding leave the histories of those they keep alone. All that the calls have released, joined to a survivor's `tail`, is its history, and `get` reads from that history.
+Histories:
+- A child's history is its parent's plus its item. Pruning and deciding don't change the history of anyone they keep.
+- Everything released so far, followed by a survivor's `tail`, is that survivor's history. `get` reads from the same history.
 - An item is released only once all the survivors descend from it, and by the very call that makes that so.
 - The stored items are exactly the unreleased ancestors of survivors, each stored once.
-- `parting` returns the first position at which the two have different ancestors. `branches` lists every survivor once, in the order given above, with just those that have the same ancestor.
-- Pruning names every candidate that it drops, and no other. It drops the weakest first, meets the limit, and never drops the best, so it always leaves a survivor. With a limit of 0, the best's whole history is released.
-- Pruning leaves no survivor below its floor, except the best. One that scores at least the floor, or any if there's no floor, is dropped only while the limit is exceeded.
-- A decision meets both its lag and its limit, drops nothing once it has, and leaves a survivor. It names every candidate that it drops, once, and no other.
-- A decision drops only whole branches, each the weakest at the oldest unreleased position. A total is a floating-point sum of just that branch's scores, in some order. All that a dropped candidate shared with a kept one has been released, and by best, the best candidate is never dropped.
-- A step fills the vacant slots before it makes new ones, and pruning and deciding make none. So a search that prunes, or decides with a limit, after each step stays within the number of slots given above.
-- `get` makes at most 3b + 3 moves through the tree, and `parting` finds its answer in at most 3b + 4 for each of its two survivors. Here b is the number of binary digits in the longest that the tails have been, counting a step's new item before that step releases anything. For a tail of a million, `get` makes at most 63.
-- A call is refused in just the cases above, and then leaves the population as it was. Its `Refusal` gives a true reason, and any candidate that it names is one at fault.
-- `advance`, `prune`, `decide`, `branches`, `get`, `tail` and `parting` always end, and don't panic unless memory runs out or a history passes 2^56 items.
+- `parting` returns the first position at which two survivors have different ancestors.
+- `branches` puts two survivors together just when they have the same ancestor at that position. It lists each survivor once, in the order given above.
+
+Pruning and deciding:
+- Both name every candidate that they drop, once, and no other. Both always leave a survivor.
+- Pruning meets its limit, and drops the weakest first. It never drops the best, and with a limit of 0 it releases the best's whole history.
+- Pruning leaves no survivor below its floor, except the best. A survivor that isn't below a floor is dropped only while the limit is exceeded.
+- A decision meets both its lag and its limit, and drops nothing once it has.
+- A decision drops only whole branches, each the weakest at the oldest unreleased position. So any item that a dropped candidate shared with a kept one has been released.
+- A decision by best never drops the best candidate.
+- By total, "weakest" goes by a floating-point sum of the branch's scores, in some order, and not by their exact sum. So a branch that's lighter on paper can win if the totals are within rounding of each other, or if both overflow to infinity.
+
+Memory and speed:
+- Each stored item takes one slot. A step fills the vacant slots before it makes new ones, and pruning and deciding make none.
+- If you prune or decide with the same limit after every step, the slots never number more than that limit, plus the largest generation, plus one.
+- `get` follows at most 3b + 3 links up the tree, and `parting` at most 3b + 4 for each of its two survivors. Here b is the number of binary digits in the longest that the tails have been, counting a step's new item before that step releases anything. If they've never been longer than a million, `get` follows at most 63.
+
+Refusals and panics:
+- A call is refused in just the cases under "The calls", and then leaves the population as it was. Its `Refusal` gives a true reason, and any candidate that it names is one at fault.
+- `advance`, `prune`, `decide`, `branches`, `get`, `tail` and `parting` always end, and don't panic unless memory runs out or a history passes 2^56 items. But a limit or a lag is a `Size`, from 0 to 2^56. Passing any other number, such as -1 or `Int.max_value()`, panics in your own code, and isn't a `Refusal`.
 
 The claims are in tails.stet, decide.stet, laws.stet and proved.stet.
 
 ## Where the proofs stop
 - Stet proves generic code for one type at a time. proved.stet has the claims proved for five kinds of item: an Int, a Text, an optional, a record that holds a float and a list, and an item that can't be copied, which has no `tail`. When a claim of your own needs them, Stet looks for the proofs again in your project, for your type.
-- A move follows one link up the tree. The proofs count moves, and not time, so that `get` and `parting` do little else is only tested. A slot holds one item, so the bound on slots isn't one on bytes.
+- The proofs count links and slots, and not seconds or bytes. It's only tested that `get` and `parting` do little besides following links.
 - The proofs rely on the standard library, as for its sort.
 
 ## What's only tested
-The wording of a `Refusal` is only tested, and so are the order of a decision's `dropped` and when an item's cleanup runs. So is speed, beyond that count of moves. test/scale.stet runs a million generations that never settle, copies a tail that long, reads long tails while the released prefix grows under them, runs generations of a million candidates, cuts a million at a floor, and decides among a million that hang below 1,000 forks. tests/model.tests also compares every call with a model that keeps a whole copy of each history.
+The wording of a `Refusal` is only tested, and so are the order of a decision's `dropped` and when an item's cleanup runs. So is speed, beyond that count of links. test/scale.stet runs a million generations that never settle, copies a tail that long, reads long tails while the released prefix grows under them, runs generations of a million candidates, cuts a million at a floor, and decides among a million that hang below 1,000 forks. tests/model.tests also compares every call with a model that keeps a whole copy of each history.
 
 test/importers.sh adds the package to a new project, and releases and runs the examples above. It does the same for a program with Text, record and uncopyable items, which also proves a claim of its own from the package's. test/pruners.sh does that for claims about `prune`, and slow/deciders.sh for `decide` and `branches`. That one takes a minute or more, so run it by hand, from this folder, after you change them or their proofs.
