@@ -30,3 +30,35 @@ None of these breaks a written rule, but each could hurt a user.
 
 Two more gaps behave as README.md says, and the owner has already settled them: a refused step destroys
 its children, and an old candidate number silently names someone else.
+
+## 2027-01-09, second review, at 646e431
+**No bug found.** This one looked where the first didn't, again from projects that import the package.
+
+- Built for JavaScript and for Wasm, it agreed with a new model on about 160,000 calls each, with ties,
+  infinite scores and copied populations. Times grew smoothly up to 200,000 candidates or steps.
+- Items of a megabyte didn't slow the reading calls, and a past generation of three million didn't slow
+  a narrow search. Regularly spaced slots and a million candidates below 4,000 forks were quick. The
+  slowest call was a decision among a million below two tails of a million, at 8.6 s.
+- Ten million steps, with refusals and copies, took no more memory than ten thousand. README's tracker
+  stayed within two lanes of its boat for a million steps, though one reading in a hundred was wild.
+- Through steps, floors and decisions, and when the population itself was dropped, each item was cleaned
+  up just once. Eight tasks could share one population, and several cores could read one or run their own.
+- An importer's claims about `get`, `tail`, `parting`, `branches`, `survivors` and one of the laws were
+  proved for nine types of item. `stet prove deps` passed there too, without the saved proofs.
+
+### For the owner to decide
+None of these breaks a written rule. The first review's three are still open.
+
+1. **With equal weights, a tie by total is often settled by rounding, and not by best.** Step to a and b,
+   give a the children 0 to 8 and b the children 9 to 17, and score each 1/18. By total with a lag of 1,
+   it drops a's branch and releases b, though both add up the same nine numbers and candidate 0 is the
+   best. With eight or ten children each, it releases a. Of the sizes from 2 to 500, 122 release b.
+   README.md warns of this, and a branch with one more member never lost. But equal weights are usual
+   just after resampling. Should branches with the same scores always tie?
+2. **A program under `must not panic` can't be released with the package.** One that only calls
+   `Tails<Int>.new()` and `parting(0, 0)` is rejected with "`parting` may panic". So are calls of `advance`,
+   `get`, `branches` and `stored_count`. Nothing did panic, and both `must only panic explicitly` and an
+   importer's own `claim never panics` on the reading calls work. But README.md says that the calls don't
+   panic, so a user may expect this to work too. Should it, or should README.md say that it doesn't?
+3. **A population can't be saved.** A record that holds a `Tails` can't be `Bytes`, and no call rebuilds
+   one, so a tracker that restarts has to replay its steps. The spec doesn't ask for it. Is it wanted?
