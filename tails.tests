@@ -278,6 +278,34 @@ test "a decision ignores the score of a candidate that pruning dropped" {
   expect tails.decide(scores, :by_total, lag: 2) == outcome([1], "b")
 }
 
+// Candidates 0 and 1 descend from "a", and 2 to 6 from "b".
+fn seven_survivors() -> Tails<Text> {
+  var tails = Tails<Text>.new()
+  _ = tails.advance(children([(0, "a"), (0, "b")]))
+  _ = tails.advance(children([
+    (0, "c"),
+    (0, "d"),
+    (1, "e"),
+    (1, "f"),
+    (1, "g"),
+    (1, "h"),
+    (1, "i"),
+  ]))
+  tails
+}
+
+const huge_scores = [1.1e308, 1e308, 1e308, 1e308, 1e308, 1e308, 1e308]
+
+test "scores that are too large to add up are refused, and can be scaled down" {
+  var tails = seven_survivors()
+  expect tails.decide(huge_scores, :by_total, lag: 1) fails _
+  expect view(tails) == view(seven_survivors()) and tails.stored_count() == 9
+
+  scaled = [1.1, 1.0, 1.0, 1.0, 1.0, 1.0, 1.0]
+  expect tails.decide(scaled, :by_total, lag: 1) == outcome([0, 1], "b")
+  expect tails.stored_count() == 5
+}
+
 test "a floor drops those below it though the limit is met, and applies only to its own call" {
   var tails = five_survivors()
   expect tails.prune(12, five_scores, floor: 3.0) == outcome([4, 0], "")
