@@ -19,8 +19,10 @@
    scores at least the floor is dropped only while the limit is exceeded.
 7. A decision meets both its lag and its limit, drops nothing once it has, and always leaves a
    survivor.
-8. A decision drops only whole branches, each the weakest at the oldest unreleased position.
-9. A call that's refused leaves the population as it was.
+8. A decision drops only whole branches, each the weakest at the oldest unreleased position. By
+   total, it never drops a branch in favor of a lighter one, unless their totals are within rounding
+   of each other, however large the scores are.
+9. A call that's refused leaves the population as it was, and its reason is true.
 10. A search that prunes, or decides with a limit, after each step needs at most the limit, plus its
     largest generation, plus one slots.
 11. `get` and `parting` take time logarithmic in the longest that the tails have been, however much
@@ -43,4 +45,3 @@
   negative or infinite.
 - A floor that's NaN is refused even when nothing needs dropping. If the scores would be refused
   too, their reason is the one given.
-- Finite scores can add up to an infinite total. That isn't refused, and two such totals tie.

@@ -89,6 +89,8 @@ A *branch* is all the survivors that have the same ancestor at some position. `d
 - `:by_best` suits a beam search. A branch is as strong as its best member, ranked as `prune` ranks candidates.
 - `:by_total` suits a particle filter. A branch is as strong as the sum of its members' scores, and equal totals are settled by best. Give it weights and not their logarithms, since it refuses a negative or infinite score. It adds floats in an order of its own, so rounding can separate totals that are equal on paper, but the same calls always give the same answer.
 
+**By total, the survivors' scores can add up to at most `F64.max_value()`, about 1.8e308.** If adding them one at a time, in order of their numbers, comes to infinity, the decision is refused with `:scores_too_large`, even when nothing needs dropping. Scale your weights down, say by dividing each by the largest, and call it again.
+
 **Prune** when you only need to save memory or be rid of hopeless candidates, and want to keep the highest scores. It never drops a candidate that outscores one that it keeps. But it thins every branch and seldom ends one, so it does little to release items sooner, and it may drop nearly everyone to get at one long branch.
 
 **Decide** when items have to come out by a deadline, or when you'd rather lose a few whole branches than thin them all. A weak candidate in a strong branch then outlives a better one in a weak branch. By best, the best candidate always stays. **By total, even the best single candidate can be dropped,** if another branch's scores add up to more than its branch's do.
@@ -111,7 +113,7 @@ For `tail`, n is the tail's length. In log n, it's the longest that the tails ha
 - You can mix `advance`, `prune` and `decide` in any order. A released item is returned just once, so keep what all three return.
 - A candidate's number lasts until the next `advance`, which gives it to someone else. Pruning and deciding don't renumber.
 - Agreement is by descent. Two children that add equal items are still different ancestors.
-- A call fails with a `Refusal` if it names a candidate that isn't a survivor, if a step has no children, or if the scores are too few, too many or NaN for a survivor. If the scores pass that check, a pruning still fails if its floor is NaN, and a decision by total if a survivor's score is negative or infinite.
+- A call fails with a `Refusal` if it names a candidate that isn't a survivor, if a step has no children, or if the scores are too few, too many or NaN for a survivor. If the scores pass that check, a pruning still fails if its floor is NaN, and a decision by total if a survivor's score is negative or infinite, or failing that, if the survivors' scores are too large to add up.
 - A refused `advance` doesn't hand back its children. If your items can't be copied, check each parent with `is_survivor` first.
 - A freed item is dropped at once, and its slot is used again. The list of slots doesn't shrink. If you prune, or decide with a limit, after each step, it needs at most the limit, plus the largest generation, plus one.
 
@@ -131,7 +133,7 @@ Pruning and deciding:
 - A decision meets both its lag and its limit, and drops nothing once it has.
 - A decision drops only whole branches, each the weakest at the oldest unreleased position. So any item that a dropped candidate shared with a kept one has been released.
 - A decision by best never drops the best candidate.
-- By total, "weakest" goes by a floating-point sum of the branch's scores, in some order, and not by their exact sum. So a branch that's lighter on paper can win if the totals are within rounding of each other, or if both overflow to infinity.
+- By total, "weakest" goes by a floating-point sum of the branch's scores, in some order, and not by their exact sum. So a branch that's lighter on paper can win if the totals are within rounding of each other. That it can't win by more is only tested.
 
 Memory and speed:
 - Each stored item takes one slot. A step fills the vacant slots before it makes new ones, and pruning and deciding make none.
@@ -151,5 +153,7 @@ The claims are in tails.stet, decide.stet, laws.stet and proved.stet.
 
 ## What's only tested
 The wording of a `Refusal` is only tested, and so are the order of a decision's `dropped` and when an item's cleanup runs. So is speed, beyond that count of links. test/scale.stet runs a million generations that never settle, copies a tail that long, reads long tails while the released prefix grows under them, runs generations of a million candidates, cuts a million at a floor, and decides among a million that hang below 1,000 forks. tests/model.tests also compares every call with a model that keeps a whole copy of each history.
+
+By total, it's only tested that a branch never loses to one that's lighter by more than rounding. tests/totals.tests checks that against exact sums, with weights from the smallest float to the largest.
 
 test/importers.sh adds the package to a new project, and releases and runs the examples above. It does the same for a program with Text, record and uncopyable items, which also proves a claim of its own from the package's. test/pruners.sh does that for claims about `prune`, and slow/deciders.sh for `decide` and `branches`. That one takes a minute or more, so run it by hand, from this folder, after you change them or their proofs.

@@ -10,8 +10,8 @@ pub type Weighing =
 // `lag` positions are unreleased and at most `limit` items are stored. Either can be left out, and
 // any can be met. The dropped are returned branch by branch, and each branch is in rising order.
 //
-// `scores` is as for `prune`, except that by total no survivor's can be negative or infinite. Those
-// that are kept keep their numbers.
+// `scores` is as for `prune`, except that by total no survivor's can be negative or infinite, and
+// the survivors' can't add up to infinity. Those that are kept keep their numbers.
 pub fn Tails.decide(
   edit self,
   scores: [F64],
@@ -30,12 +30,13 @@ pub fn Tails.decide(
     fails :nan_score(named) and start.is_survivor(named) and scores[named].is_nan()
   }
 
-  claim if fails and can_rank {
+  claim if fails and can_rank and not start.can_weigh_by(scores) {
     fails :negative_or_infinite_score(named)
       and start.is_survivor(named)
       and not (scores[named].is_finite() and scores[named] >= 0.0)
   }
 
+  claim if fails and can_rank and start.can_weigh_by(scores) { fails :scores_too_large }
   claim if fails or start.meets(lag, limit) { identical(self, start) }
   claim if succeeds {
     @meets(lag, limit) and @continues_from(start, result.released)
@@ -127,20 +128,30 @@ pub fn Tails.decide(
   pruned
 }
 
+// Two branches whose totals both overflowed would tie, however far apart they really were. Once the
+// whole sum is finite, a branch's own can still overflow, as it's added in another order. But that
+// branch then has nearly all the weight, so it rightly wins.
 fn Tails.check_addable(self, scores: [F64]) fails Refusal {
   proved require @can_rank_by(scores)
   claim succeeds == @can_add_up(scores)
-  claim if fails {
+  claim if not @can_weigh_by(scores) {
     fails :negative_or_infinite_score(named)
       and @is_survivor(named)
       and not (scores[named].is_finite() and scores[named] >= 0.0)
   }
 
+  claim if fails and @can_weigh_by(scores) { fails :scores_too_large }
+
+  var total = 0.0
   for candidate, score in scores {
-    if (score < 0.0 or score == F64.infinity()) and @is_survivor(candidate) {
-      fail :negative_or_infinite_score(candidate)
-    }
+    invariant identical(total, @total_before(scores, candidate))
+
+    if not @is_survivor(candidate) { continue }
+    if score < 0.0 or score == F64.infinity() { fail :negative_or_infinite_score(candidate) }
+    total += score
   }
+
+  if total == F64.infinity() { fail :scores_too_large }
 }
 
 fn Tails.exceeds(self, lag: Size?, limit: Size?) -> Bool {
@@ -293,10 +304,25 @@ pub spec fn Tails.can_rank_by(self, scores: [F64]) -> Bool {
     and every candidate, score in scores { not (@is_survivor(candidate) and score.is_nan()) }
 }
 
+// Whether a decision by total would accept these scores, given that pruning would.
 pub spec fn Tails.can_add_up(self, scores: [F64]) -> Bool {
+  @can_weigh_by(scores) and @total_before(scores, scores.size) != F64.infinity()
+}
+
+// Whether each survivor's score, taken alone, can count toward a total.
+pub spec fn Tails.can_weigh_by(self, scores: [F64]) -> Bool {
   every candidate, score in scores {
     if @is_survivor(candidate) { score.is_finite() and score >= 0.0 }
   }
+}
+
+// The scores of the survivors numbered below `end`, added one at a time in order of their numbers.
+pub spec fn Tails.total_before(self, scores: [F64], end: Int) -> F64 {
+  decreases end
+
+  if not 0 < end <= scores.size { return 0.0 }
+  earlier = @total_before(scores, end - 1)
+  if @is_survivor(end - 1) { earlier + scores[end - 1] } else { earlier }
 }
 
 pub spec fn Tails.meets(self, lag: Size?, limit: Size?) -> Bool {

@@ -33,6 +33,7 @@ pub type Refusal =
   | nan_score(Candidate)
   | negative_or_infinite_score(Candidate)
   | nan_floor
+  | scores_too_large
 
 Refusal is Shown {
   fn text(self) -> Text {
@@ -44,6 +45,7 @@ Refusal is Shown {
       :negative_or_infinite_score(candidate) =>
         "candidate {candidate}'s score is negative or infinite, so it can't count toward a total"
       :nan_floor => "the floor isn't a number"
+      :scores_too_large => "the scores are too large to add up"
     }
   }
 }

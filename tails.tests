@@ -230,14 +230,17 @@ test "equal totals are settled by best" {
   expect pruned == outcome([0, 2, 3, 4], "a d i")
 }
 
-test "totals of 0 and -0 tie, and so do two that overflow" {
+test "totals of 0 and -0 tie" {
   var tails = five_survivors()
   pruned = tails.decide([-0.0, 0.0, -0.0, -0.0, 0.0], :by_total, lag: 0)
   expect pruned == outcome([4, 1, 2, 3], "b e h")
+}
 
-  tails = three_survivors()
+test "two totals that would overflow don't tie, but are refused" {
+  var tails = three_survivors()
   _ = tails.advance(children([(0, "f"), (1, "g"), (2, "h"), (1, "i")]))
-  expect tails.decide([1.5e308, 1e308, 1.5e308, 1.6e308], :by_total, lag: 2).dropped == [0, 2]
+  scores = [1.5e308, 1e308, 1.5e308, 1.6e308]
+  expect tails.decide(scores, :by_total, lag: 2) fails :scores_too_large
 }
 
 test "a huge score that's dropped or kept doesn't blur the totals beside it" {
@@ -298,12 +301,65 @@ const huge_scores = [1.1e308, 1e308, 1e308, 1e308, 1e308, 1e308, 1e308]
 
 test "scores that are too large to add up are refused, and can be scaled down" {
   var tails = seven_survivors()
-  expect tails.decide(huge_scores, :by_total, lag: 1) fails _
+  expect tails.decide(huge_scores, :by_total, lag: 1) fails :scores_too_large
   expect view(tails) == view(seven_survivors()) and tails.stored_count() == 9
 
   scaled = [1.1, 1.0, 1.0, 1.0, 1.0, 1.0, 1.0]
   expect tails.decide(scaled, :by_total, lag: 1) == outcome([0, 1], "b")
   expect tails.stored_count() == 5
+}
+
+test "scores that are too large are refused even when nothing needs dropping" {
+  var tails = seven_survivors()
+  expect tails.decide(huge_scores, :by_total, lag: 2) fails :scores_too_large
+  expect tails.decide(huge_scores, :by_total) fails :scores_too_large
+  expect view(tails) == view(seven_survivors())
+}
+
+test "it's the total of all the survivors that has to be finite, and not just each branch's" {
+  var tails = seven_survivors()
+  scores = [5e307, 5e307, 3e307, 3e307, 3e307, 3e307, 3e307]
+  expect tails.decide(scores, :by_total, lag: 1) fails :scores_too_large
+
+  smaller = [2.2e307, 2e307, 2e307, 2e307, 2e307, 2e307, 2e307]
+  expect tails.decide(smaller, :by_total, lag: 1) == outcome([0, 1], "b")
+}
+
+// Adding one `speck` to the largest float leaves it as it is, but adding two at once overflows.
+test "the scores are added in order, and a branch that overflows in its own order still wins" {
+  var tails = seven_survivors()
+  (most, speck) = (F64.max_value(), F64.ldexp(1.0, 969))
+  specks_first = [1.0, 1.0, speck, speck, speck, speck, most]
+  expect tails.decide(specks_first, :by_total, lag: 1) fails :scores_too_large
+
+  specks_last = [1.0, 1.0, most, speck, speck, speck, speck]
+  expect tails.decide(specks_last, :by_total, lag: 1) == outcome([0, 1], "b")
+}
+
+test "pruning and deciding by best accept scores that are too large to add up" {
+  var decided = seven_survivors(), pruned = seven_survivors()
+  expect decided.decide(huge_scores, :by_best, lag: 1) == outcome([2, 3, 4, 5, 6], "a")
+  expect pruned.prune(8, huge_scores) == outcome([6], "")
+}
+
+test "any other fault in the scores is named before their total" {
+  var tails = seven_survivors()
+  six = huge_scores[..6]
+  expect tails.decide(
+    six + [each(-1.0, F64.infinity())],
+    :by_total,
+    lag: 1,
+  ) fails :negative_or_infinite_score(6)
+  expect tails.decide(six + [F64.nan()], :by_total, lag: 1) fails :nan_score(6)
+  expect tails.decide(six, :by_total, lag: 1) fails :wrong_score_count
+}
+
+test "the scores of candidates already dropped don't count toward the total" {
+  var tails = seven_survivors()
+  expect tails.prune(7, [1.0, 1.0, 1.0, 1.0, 1.0, 0.0, 0.0]) == outcome([6, 5], "")
+  scores = [1.0, 1.0, 1.0, 1.0, 1.0, 1e308, 1e308]
+  expect tails.decide(scores, :by_total, lag: 1) == outcome([0, 1], "b")
+  expect tails.stored_count() == 3
 }
 
 test "a floor drops those below it though the limit is met, and applies only to its own call" {
@@ -404,4 +460,5 @@ test "a refusal says what was wrong" {
   expect "{Refusal.nan_score(1)}" == "candidate 1's score isn't a number"
   expect "{Refusal.negative_or_infinite_score(2)}".contains("2's score is negative or infinite")
   expect "{Refusal.nan_floor}" == "the floor isn't a number"
+  expect "{Refusal.scores_too_large}" == "the scores are too large to add up"
 }

@@ -27,7 +27,7 @@ fn branch_total(tails: Tails<Int>, scores: [F64], survivor: Int, position: Int) 
 // Returns whether the decision was refused.
 fn expect_no_heavier_branch_lost(before: Tails<Int>, scores: [F64], lag: Size) -> Bool {
   var tails = copy before
-  decided = tails.decide(scores, :by_total, lag) catch _ {
+  decided = tails.decide(scores, :by_total, lag) catch :scores_too_large {
     total = exact_total(scores, before.survivors())
     expect is_at_most_within_rounding(exact(F64.max_value()), total)
     expect tails.survivors() == before.survivors() and tails.stored_count() == before.stored_count()
