@@ -112,6 +112,18 @@ fn idle_floor() {
   }
 }
 
+// Each score is far below the largest float, but a million of them aren't.
+fn heavy() {
+  var tails = million_children(), is_refused = false
+  _ = tails.decide(List.filled(1_000_000, 1.8e302), :by_total, lag: 0) catch :scores_too_large {
+    is_refused = true
+  }
+
+  verify(is_refused and tails.stored_count() == 1_000_000, "it's refused, and nothing changes")
+  scores = List.filled_by(1_000_000, i => if i == 7 { 1.8e302 } else { 1.79e302 })
+  verify(tails.decide(scores, :by_total, lag: 0).released == [7], "just under, the heaviest wins")
+}
+
 // A million survivors hang below 1,000 forks, each of which has a lone rival. Weighing the million
 // afresh at each fork would take too long.
 fn comb() {
@@ -190,6 +202,7 @@ fn main() {
   verify(timed("a million cut to ten by a floor", () => high_floor()) < 10s, "it takes under 10 s")
   verify(timed("200 floors that drop nothing", () => idle_floor()) < 10s, "they don't sort")
   verify(timed("a million below 1,000 forks", () => comb()) < 10s, "it takes under ten seconds")
+  timed("a million scores that only just add up", () => heavy())
   timed("a deadline of 200,000, checked at every step", () => deadline(200_000, 50_001, 500_000))
   timed("1,000 wide for 2,000 decisions", () => tracking(1000, 2000, 30))
   timed("a million wide for 3 decisions", () => tracking(1_000_000, 3, 2))

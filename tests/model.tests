@@ -61,6 +61,10 @@ fn Model.prune(edit self, limit: Int, scores: [F64], floor: F64?) -> List<Int> {
 
 fn Model.lag(self) -> Int { @survivors.values()[0].size - @settled().size }
 
+fn Model.is_too_large(self, scores: [F64], weighing: Weighing) -> Bool {
+  weighing is :by_total and @survivors.keys().sum(number => scores[number]) == F64.infinity()
+}
+
 // Returns the candidates that it dropped.
 fn Model.decide(edit self, scores: [F64], weighing: Weighing, lag: Int?, limit: Int?) -> List<Int> {
   var dropped = List<Int>()
@@ -88,6 +92,7 @@ type Pair {
   model: Model = Model {},
   released: List<Item> = [],
   generation_size: Int = 1,
+  refusals: Int = 0,
 }
 
 // Each pick's number chooses one of the survivors as a parent.
@@ -119,8 +124,15 @@ fn Pair.prune(edit self, limit: Size, seed: u32, floor: F64? = none) {
   @released.extend(pruned.released)
 }
 
-fn Pair.decide(edit self, seed: u32, weighing: Weighing, lag: Size?, limit: Size?) {
-  scores = @scores(seed)
+// The scores are multiplied by 2^`scale`, which keeps their sums exact until they overflow.
+fn Pair.decide(edit self, seed: u32, weighing: Weighing, lag: Size?, limit: Size?, scale: Int = 0) {
+  scores = @scores(seed).map(score => score.ldexp(scale))
+  if @model.is_too_large(scores, weighing) {
+    expect @real.decide(scores, weighing, lag, limit) fails :scores_too_large
+    @refusals += 1
+    return
+  }
+
   pruned = @real.decide(scores, weighing, lag, limit)
   expect pruned.dropped == @model.decide(scores, weighing, lag, limit)
   @released.extend(pruned.released)
@@ -232,4 +244,18 @@ test "it agrees with the model when steps, prunings and decisions are mixed" {
   }
 
   expect forced_releases > 3
+}
+
+// At this scale, a total of 16 overflows, and twelve scores come to about that.
+test "it agrees with the model when the scores are on the edge of being too large" {
+  var pair = Pair {}, rng = random.new(each(0..4))
+  for _ in 0..100 {
+    pair.advance(List.filled_by(12, number => (u8(number), Item.all[rng.below(2)])))
+    if rng.chance(0.3) { pair.prune(rng.below(60), u32.wrap(rng.next())) }
+    weighing = if rng.chance(0.8) { Weighing.by_total } else { Weighing.by_best }
+    pair.decide(u32.wrap(rng.next()), weighing, lag: rng.below(8), limit: none, scale: 1020)
+    pair.expect_agreement()
+  }
+
+  expect 20 < pair.refusals < 70
 }
