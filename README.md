@@ -117,6 +117,53 @@ For `tail`, n is the tail's length. In log n, it's the longest that the tails ha
 - A refused `advance` doesn't hand back its children. If your items can't be copied, check each parent with `is_survivor` first.
 - A freed item is dropped at once, and its slot is used again. The list of slots doesn't shrink. If you prune, or decide with a limit, after each step, it needs at most the limit, plus the largest generation, plus one.
 
+## Ruling out panics
+**A program under `must not panic` can't call `advance`, `prune`, `decide`, `branches`, `get` or `parting`, and may be rejected for `tail`, `released_count` or `stored_count` too.** Its release stops with a message such as "`parting` may panic". That line covers each index and each `panic` in the code that you call, and this package keeps some as checks on itself. A `claim never panics` proves that they can't fail, but `must not panic` doesn't accept such a claim, whether it's the package's or yours. And `advance` really would panic if a history passed 2^56 items.
+
+Write two lines instead:
+- Begin with `must only panic explicitly`. That covers your own code, such as a limit that might be negative, but not the package's.
+- Put `claim never panics except [tree.too_deep]` at the top of each function that uses the package. That covers all that the function calls. The exception is the panic at 2^56 items, and a function that takes no step can leave it out.
+
+Your release then proves the package's claims for your type of item, which can take a minute the first time.
+
+```stet
+must only panic explicitly
+
+import local/tails { Child, Tails }
+
+fn step(edit beam: Tails<Text>, take children: List<Child<Text>>, scores: [F64]) -> List<Text> {
+  claim never panics except [tree.too_deep]
+
+  var settled = beam.advance(children)
+  settled += beam.prune(100, scores).released
+  settled + beam.decide(scores, :by_total, lag: 1).released
+}
+
+fn report(beam: Tails<Text>) {
+  claim never panics
+
+  Console.print("{beam.released_count()} of {beam.length} released")    // 1 of 2 released
+  Console.print("{beam.stored_count()} stored for {beam.survivors()}")  // 2 stored for [1, 2]
+  Console.print("{beam.branches(1)} part at {beam.parting(1, 2)}")      // [[1], [2]] part at 1
+  Console.print("{beam.is_survivor(0)}")                                // false
+  Console.print(beam.get(1, 1) else "released")                         // cat
+  Console.print(beam.tail(2).join(" "))                                 // cab
+}
+
+fn main() {
+  var beam = Tails<Text>.new()
+  _ = step(edit beam, ["a", "the"].map(item => Child<Text> { parent: 0, item }), [0.5, 0.5])
+  children: List<Child<Text>> = [
+    Child { parent: 0, item: "cap" },
+    Child { parent: 1, item: "cat" },
+    Child { parent: 1, item: "cab" },
+  ]
+
+  _ = step(edit beam, children, [0.4, 0.3, 0.3])
+  report(beam)
+}
+```
+
 ## What's proved
 Histories:
 - A child's history is its parent's plus its item. Pruning and deciding don't change the history of anyone they keep.
@@ -142,7 +189,7 @@ Memory and speed:
 
 Refusals and panics:
 - A call is refused in just the cases under "The calls", and then leaves the population as it was. Its `Refusal` gives a true reason, and any candidate that it names is one at fault.
-- `advance`, `prune`, `decide`, `branches`, `get`, `tail` and `parting` always end, and don't panic unless memory runs out or a history passes 2^56 items. But a limit or a lag is a `Size`, from 0 to 2^56. Passing any other number, such as -1 or `Int.max_value()`, panics in your own code, and isn't a `Refusal`.
+- `advance`, `prune`, `decide`, `branches`, `get`, `tail` and `parting` always end, and don't panic unless memory runs out or a history passes 2^56 items. But a limit or a lag is a `Size`, from 0 to 2^56. Passing any other number, such as -1 or `Int.max_value()`, panics in your own code, and isn't a `Refusal`. **A program under `must not panic` still can't use these calls.** "Ruling out panics" says why, and what to write instead.
 
 The claims are in tails.stet, decide.stet, laws.stet and proved.stet.
 
@@ -156,4 +203,4 @@ The wording of a `Refusal` is only tested, and so are the order of a decision's 
 
 By total, it's only tested that a branch never loses to one that's lighter by more than rounding. tests/totals.tests checks that against exact sums, with weights from the smallest float to the largest.
 
-test/importers.sh adds the package to a new project, and releases and runs the examples above. It does the same for a program with Text, record and uncopyable items, which also proves a claim of its own from the package's. test/pruners.sh does that for claims about `prune`, and slow/deciders.sh for `decide` and `branches`. That one takes a minute or more, so run it by hand, from this folder, after you change them or their proofs.
+test/importers.sh adds the package to a new project, and releases and runs the first three examples above. It does the same for a program with Text, record and uncopyable items, which also proves a claim of its own from the package's. test/pruners.sh does that for claims about `prune`, and slow/deciders.sh for `decide` and `branches`. That one takes a minute or more, so run it by hand, from this folder, after you change them or their proofs. test/careful.sh releases and runs the program under "Ruling out panics", and checks which calls `must not panic` rejects.

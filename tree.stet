@@ -243,6 +243,7 @@ internal fn Tree.add(edit self, parent: Slot, take item: T) -> Slot {
   slot
 }
 
+// Importers name this in `claim never panics except [tree.too_deep]`, as the README tells them to.
 internal fn too_deep() -> never { panic("a history can't have more than 2^56 items") }
 
 // Two jumps in a row of the same length are merged into one, which gives lengths of 1, 3, 7 and so
