@@ -195,6 +195,7 @@ The claims are in tails.stet, decide.stet, laws.stet and proved.stet.
 
 ## Where the proofs stop
 - Stet proves generic code for one type at a time. proved.stet has the claims proved for five kinds of item: an Int, a Text, an optional, a record that holds a float and a list, and an item that can't be copied, which has no `tail`. When a claim of your own needs them, Stet looks for the proofs again in your project, for your type.
+- `stet prove` prints "Not proved, since this program doesn't build their code" for some lines. They're the loop invariants and proof steps under `parting`, `tail`, `branches` and `decide`, and "this program" is the demo, which makes none of those calls. **The same run proves them all for each of the five kinds of item,** or for `tail` the four that have one. `stet prove proved.stet -v` lists the kinds for each function, and prints no such line.
 - The proofs count links and slots, and not seconds or bytes. It's only tested that `get` and `parting` do little besides following links.
 - The proofs rely on the standard library, as for its sort.
 
