@@ -1,10 +1,7 @@
 # Notes
 
 ## Open questions
-- What should a pruning do when every survivor is below its floor? The ticket drops all those below
-  it, but rule 6 always leaves a survivor, and without one no step could follow. So the strongest
-  stays, and as it's then alone, all its items are released, which can't be undone. Would you rather
-  have such a call refused?
+None.
 
 ## Rules that always hold
 1. Every survivor reads back its full history when its tail is joined to the released prefix.
@@ -45,3 +42,5 @@
   negative or infinite.
 - A floor that's NaN is refused even when nothing needs dropping. If the scores would be refused
   too, their reason is the one given.
+- By total, weights that are all 0 aren't refused. They tie, so the lowest-numbered survivor's branch
+  wins.

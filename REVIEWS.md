@@ -1,4 +1,6 @@
 # Reviews
+The owner has answered all the questions in the two reviews below. Scores too large to add up are now
+refused, README.md gives the limit on `must not panic`, and the rest stay as they are.
 
 ## 2027-01-09, at 45c5a1e
 **No bug found.** Everything was tried from projects that import the package.
