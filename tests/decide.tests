@@ -1,4 +1,4 @@
-import tails { Child, Pruned, Tails, Weighing }
+import tails { Child, Tails, Weighing }
 import ./helpers { children, five_scores, five_survivors, outcome, three_survivors, view }
 
 // Candidates 0 and 1 descend from "a", and 2 to 6 from "b".
@@ -20,14 +20,11 @@ fn seven_survivors() -> Tails<Text> {
 const huge_scores = [1.1e308, 1e308, 1e308, 1e308, 1e308, 1e308, 1e308]
 
 // Candidates 0 to 98 share a long branch, and candidate 99 is alone on another.
-fn lopsided() -> Tails<Int> {
-  var tails = Tails<Int>.new()
-  _ = tails.advance([Child { parent: 0, item: 0 }, Child { parent: 0, item: 0 }])
-  for item in 1..999 {
-    _ = tails.advance([Child { parent: 0, item }, Child { parent: 1, item: -item }])
-  }
-
-  _ = tails.advance(List.filled_by(100, number => Child { parent: number / 99, item: 999 }))
+fn lopsided() -> Tails<Text> {
+  var tails = Tails<Text>.new()
+  _ = tails.advance(children([(0, "0"), (0, "0")]))
+  for n in 1..999 { _ = tails.advance(children([(0, "{n}"), (1, "-{n}")])) }
+  _ = tails.advance(List.filled_by(100, number => Child<Text> { parent: number / 99, item: "999" }))
   tails
 }
 
@@ -85,7 +82,7 @@ test "by best, it doesn't matter that a branch's infinite scores have no sum" {
 test "a decision ignores the score of a candidate that pruning dropped" {
   var tails = five_survivors()
   expect tails.prune(9, five_scores).dropped == [4]
-  scores = [2.0, 6.0, 4.0, 3.0, each(0.0 / 0.0, -1.0, F64.infinity(), 99.0)]
+  scores = [2.0, 6.0, 4.0, 3.0, each(F64.nan(), -1.0, F64.infinity(), 99.0)]
   expect tails.decide(scores, :by_total, lag: 2) == outcome([1], "b")
 }
 
@@ -93,8 +90,8 @@ test "a decision drops one long branch, where pruning drops nearly everyone" {
   var scores = List.filled(100, 1.0), decided = lopsided(), pruned = lopsided()
   (scores[0], scores[99]) = (3.0, 2.0)
   expect decided.stored_count() == 2098
-  expect decided.decide(scores, :by_best, limit: 1500)
-    == Pruned { dropped: [99], released: List.filled_by(999, position => position) }
+  long_branch = List.filled_by(999, position => "{position}").join(" ")
+  expect decided.decide(scores, :by_best, limit: 1500) == outcome([99], long_branch)
   expect decided.stored_count() == 99
   expect pruned.prune(1500, scores).dropped.size == 99 and pruned.survivors() == [0]
 }
@@ -105,8 +102,8 @@ test "scores that can't weigh the branches change nothing, whatever the lag" {
   var tails = five_survivors()
   (weighing, lag) = (each(Weighing.all), each(0, 3))
   expect tails.decide([2.0, 6.0, 4.0, 3.0], weighing, lag) fails :wrong_score_count
-  expect tails.decide([2.0, 6.0, 0.0 / 0.0, 3.0, 1.0], weighing, lag) fails :nan_score(2)
-  expect tails.decide([-2.0, 6.0, 0.0 / 0.0, 3.0, 1.0], weighing, lag) fails :nan_score(2)
+  expect tails.decide([2.0, 6.0, F64.nan(), 3.0, 1.0], weighing, lag) fails :nan_score(2)
+  expect tails.decide([-2.0, 6.0, F64.nan(), 3.0, 1.0], weighing, lag) fails :nan_score(2)
   expect view(tails) == view(five_survivors())
 }
 
@@ -137,7 +134,7 @@ test "scores that are too large are refused even when nothing needs dropping" {
   expect view(tails) == view(seven_survivors())
 }
 
-test "two totals that would overflow don't tie, but are refused" {
+test "scores are refused when both branches' totals would overflow" {
   var tails = three_survivors()
   _ = tails.advance(children([(0, "f"), (1, "g"), (2, "h"), (1, "i")]))
   scores = [1.5e308, 1e308, 1.5e308, 1.6e308]

@@ -5,6 +5,7 @@ pub fn children(pairs: [(Candidate, Str)]) -> List<Child<Text>> {
   pairs.map(((parent, item)) => Child<Text> { parent, item })
 }
 
+// What a pruning or a decision should return. The released items are separated by spaces.
 pub fn outcome(dropped: [Candidate], released: Str) -> Pruned<Text> {
   Pruned { dropped, released: released.words().map(item => Text(item)) }
 }

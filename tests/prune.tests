@@ -1,25 +1,24 @@
-import tails { Pruned, Tails }
+import tails { Tails }
 import ./helpers { children, five_scores, five_survivors, outcome, three_survivors, view }
 
 // To a limit.
 
 test "pruning does nothing at the limit" {
   var tails = three_survivors()
-  expect tails.prune(5, [1.0, 2.0, 3.0]) == Pruned { dropped: [], released: [] }
+  expect tails.prune(5, [1.0, 2.0, 3.0]) == outcome([], "")
   expect view(tails) == view(three_survivors())
 }
 
 test "pruning counts what it releases toward the limit" {
   var tails = three_survivors()
-  expect tails.prune(2, [2.0, 1.0, 3.0]) == Pruned<Text> { dropped: [1], released: ["a"] }
+  expect tails.prune(2, [2.0, 1.0, 3.0]) == outcome([1], "a")
   expect tails.survivors() == [0, 2] and tails.tail(2) == ["e"]
 }
 
 test "a limit of 0 leaves the strongest, and releases its whole history" {
   var tails = three_survivors()
-  pruned = tails.prune(0, [-F64.infinity(), F64.infinity(), 0.0])
-  expect pruned.dropped == [0, 2] and pruned.released == ["b", "d"] and tails.survivors() == [1]
-  expect tails.advance(children([(1, "f")])) == ["f"]
+  expect tails.prune(0, [-F64.infinity(), F64.infinity(), 0.0]) == outcome([0, 2], "b d")
+  expect tails.survivors() == [1] and tails.advance(children([(1, "f")])) == ["f"]
 }
 
 test "in a tie, the higher number is dropped first" {
@@ -32,7 +31,7 @@ test "a dropped candidate can't be read or continued, and its score is ignored" 
   expect tails.prune(4, [1.0, 2.0, 3.0]).dropped == [0]
   expect tails.get(0, 1) fails :not_a_survivor(0)
   expect tails.advance(children([(0, "f")])) fails :not_a_survivor(0)
-  expect tails.prune(0, [each(9.0, 0.0 / 0.0), 2.0, 3.0]).dropped == [1]
+  expect tails.prune(0, [each(9.0, F64.nan()), 2.0, 3.0]).dropped == [1]
 }
 
 // At a floor.
@@ -82,7 +81,7 @@ test "a score equal to the floor isn't below it, and 0 equals -0" {
 test "a floor ignores the score of a candidate that's already dropped" {
   var tails = five_survivors()
   expect tails.prune(9, five_scores).dropped == [4]
-  scores = [2.0, 6.0, 4.0, 3.0, each(0.0 / 0.0, -F64.infinity(), 99.0)]
+  scores = [2.0, 6.0, 4.0, 3.0, each(F64.nan(), -F64.infinity(), 99.0)]
   expect tails.prune(12, scores, floor: 2.0) == outcome([], "")
   expect tails.prune(12, scores, floor: 7.0) == outcome([0, 3, 2], "a d i")
 }
@@ -104,15 +103,15 @@ test "scores that can't rank the survivors change nothing, whatever the limit" {
   limit = each(0, 99)
   expect tails.prune(limit, [1.0, 2.0]) fails :wrong_score_count
   expect tails.prune(limit, [1.0, 2.0, 3.0, 4.0]) fails :wrong_score_count
-  expect tails.prune(limit, [1.0, 0.0 / 0.0, 3.0]) fails :nan_score(1)
+  expect tails.prune(limit, [1.0, F64.nan(), 3.0]) fails :nan_score(1)
   expect view(tails) == view(three_survivors())
 }
 
 test "a floor that's NaN changes nothing, and a fault in the scores is named first" {
   var tails = five_survivors()
-  (limit, floor) = (each(0, 12), 0.0 / 0.0)
+  (limit, floor) = (each(0, 12), F64.nan())
   expect tails.prune(limit, five_scores, floor) fails :nan_floor
   expect tails.prune(limit, five_scores[..4], floor) fails :wrong_score_count
-  expect tails.prune(limit, [2.0, 6.0, 0.0 / 0.0, 3.0, 1.0], floor) fails :nan_score(2)
+  expect tails.prune(limit, [2.0, 6.0, F64.nan(), 3.0, 1.0], floor) fails :nan_score(2)
   expect view(tails) == view(five_survivors())
 }
