@@ -109,6 +109,15 @@ fn Pair.advance(edit self, picks: [(u8, Item)]) {
   @generation_size = children.size
 }
 
+// The picks for a step with random items. The children take the survivors in turn as their parents,
+// except that each has `fork_chance` of taking one at random.
+fn drawn_step(edit rng: random.Rng, width: Size, fork_chance: F64? = none) -> List<(u8, Item)> {
+  List.filled_by(width, number => {
+    forks = fork_chance is some(chance) and rng.chance(chance)
+    (u8(if forks { rng.below(width) } else { number }), Item.all[rng.below(2)])
+  })
+}
+
 // Two bits of `seed` make each score, so that many tie, and a sum is the same in any order.
 fn Pair.scores(self, seed: u32) -> List<F64> {
   List.filled_by(@generation_size, number => F64((seed >> (number % 16 * 2)) & 3))
@@ -178,11 +187,7 @@ test "it agrees with the model after each step" (steps: List<Step>) {
 test "it agrees with the model when tails are long" {
   var pair = Pair {}, rng = random.new(each(0..8)), longest_tail = 0
   for _ in 0..250 {
-    pair.advance(List.filled_by(4, number => {
-      parent = if rng.chance(0.05) { rng.below(4) } else { number }
-      (u8(parent), Item.all[rng.below(2)])
-    }))
-
+    pair.advance(drawn_step(edit rng, width: 4, fork_chance: 0.05))
     pair.expect_agreement()
     longest_tail = max(longest_tail, pair.real.tail(0).size)
   }
@@ -194,7 +199,7 @@ test "it agrees with the model under a limit that it keeps reaching" {
   var pair = Pair {}, rng = random.new(each(0..4)), prunings = 0
   limit = each(0, 5, 20, 40)
   for _ in 0..100 {
-    pair.advance(List.filled_by(8, number => (u8(number), Item.all[rng.below(2)])))
+    pair.advance(drawn_step(edit rng, width: 8))
     if pair.real.stored_count() > limit { prunings += 1 }
     pair.prune(limit, u32.wrap(rng.next()))
     pair.expect_agreement()
@@ -206,7 +211,7 @@ test "it agrees with the model under a limit that it keeps reaching" {
 test "it agrees with the model when a floor and a limit take turns to cut deeper" {
   var pair = Pair {}, rng = random.new(each(0..4)), by_floor = 0, by_limit = 0
   for _ in 0..100 {
-    pair.advance(List.filled_by(12, number => (u8(number), Item.all[rng.below(2)])))
+    pair.advance(drawn_step(edit rng, width: 12))
     (limit, seed, floor) = (rng.below(40), u32.wrap(rng.next()), floors[rng.below(floors.size)])
     was_met = pair.real.stored_count() <= limit
     pair.prune(limit, seed, floor)
@@ -226,11 +231,7 @@ test "it agrees with the model when steps, prunings and decisions are mixed" {
   var pair = Pair {}, rng = random.new(each(0..6)), forced_releases = 0
   weighing = each(Weighing.all)
   for _ in 0..80 {
-    pair.advance(List.filled_by(12, number => {
-      parent = if rng.chance(0.3) { rng.below(12) } else { number }
-      (u8(parent), Item.all[rng.below(2)])
-    }))
-
+    pair.advance(drawn_step(edit rng, width: 12, fork_chance: 0.3))
     if rng.chance(0.2) { pair.prune(rng.below(60), u32.wrap(rng.next())) }
     if rng.chance(0.3) {
       lag: Size? = if rng.chance(0.6) { rng.below(8) } else { none }
@@ -250,7 +251,7 @@ test "it agrees with the model when steps, prunings and decisions are mixed" {
 test "it agrees with the model when the scores are on the edge of being too large" {
   var pair = Pair {}, rng = random.new(each(0..4))
   for _ in 0..100 {
-    pair.advance(List.filled_by(12, number => (u8(number), Item.all[rng.below(2)])))
+    pair.advance(drawn_step(edit rng, width: 12))
     if rng.chance(0.3) { pair.prune(rng.below(60), u32.wrap(rng.next())) }
     weighing = if rng.chance(0.8) { Weighing.by_total } else { Weighing.by_best }
     pair.decide(u32.wrap(rng.next()), weighing, lag: rng.below(8), limit: none, scale: 1020)
