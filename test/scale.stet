@@ -68,8 +68,10 @@ fn sliding(rivals: Size, stride: Size, generations: Size) {
   verify(released_count > generations / 2, "the released prefix kept growing")
 }
 
-// A particle filter that picks parents at random, under a limit.
-fn wide(width: Size, generations: Size, limit: Size) {
+type Cutback = prune_to_limit(Size) | decide_by_lag(Size)
+
+// A particle filter that picks parents at random, and cuts back after each step.
+fn wide(width: Size, generations: Size, cutback: Cutback) {
   var tails = Tails<Int>.new(), rng = random.new(1), released = List<Int>()
   for position in 0..generations {
     parents = tails.survivors()
@@ -78,8 +80,17 @@ fn wide(width: Size, generations: Size, limit: Size) {
     })
 
     released.append(tails.advance(children))
-    released.extend(tails.prune(limit, List.filled_by(width, _ => rng.float())).released)
-    verify(tails.stored_count() <= limit, "the limit is met")
+    scores = List.filled_by(width, _ => rng.float())
+    match cutback {
+      :prune_to_limit(limit) => {
+        released.extend(tails.prune(limit, scores).released)
+        verify(tails.stored_count() <= limit, "the limit is met")
+      }
+      :decide_by_lag(lag) => {
+        released.extend(tails.decide(scores, :by_total, lag).released)
+        verify(tails.length - released.size <= lag, "the lag is met")
+      }
+    }
   }
 
   history = released + tails.tail(tails.survivors()[0])
@@ -162,24 +173,6 @@ fn deadline(lag: Size, stride: Size, generations: Size) {
   }
 }
 
-// A particle filter that picks parents at random, and decides after each step.
-fn tracking(width: Size, generations: Size, lag: Size) {
-  var tails = Tails<Int>.new(), rng = random.new(1), released = List<Int>()
-  for position in 0..generations {
-    parents = tails.survivors()
-    children = List.filled_by(width, _ => {
-      Child { parent: parents[rng.below(parents.size)], item: position }
-    })
-
-    released.append(tails.advance(children))
-    released.extend(tails.decide(List.filled_by(width, _ => rng.float()), :by_total, lag).released)
-    verify(tails.length - released.size <= lag, "the lag is met")
-  }
-
-  history = released + tails.tail(tails.survivors()[0])
-  verify(history == List.filled_by(generations, position => position), "the history is whole")
-}
-
 fn verify(holds: Bool, rule: Str) {
   if not holds { panic("failed: {rule}") }
 }
@@ -196,14 +189,14 @@ fn main() {
   timed("a million generations that don't settle", () => deep(1_000_000))
   timed("a tail of 200,000, released in pieces", () => sliding(4, 50_001, 500_000))
   timed("a tail of 500, released at every step", () => sliding(500, 1, 2000))
-  timed("1,000 wide for 10,000 generations", () => wide(1000, 10_000, 1_000_000))
-  timed("the same, under a tight limit", () => wide(1000, 10_000, 5000))
-  timed("a million wide for 5 generations", () => wide(1_000_000, 5, 1_500_000))
+  timed("1,000 wide for 10,000 generations", () => wide(1000, 10_000, :prune_to_limit(1_000_000)))
+  timed("the same, under a tight limit", () => wide(1000, 10_000, :prune_to_limit(5000)))
+  timed("a million wide for 5 generations", () => wide(1_000_000, 5, :prune_to_limit(1_500_000)))
   verify(timed("a million cut to ten by a floor", () => high_floor()) < 10s, "it takes under 10 s")
   verify(timed("200 floors that drop nothing", () => idle_floor()) < 10s, "they don't sort")
   verify(timed("a million below 1,000 forks", () => comb()) < 10s, "it takes under ten seconds")
   timed("a million scores that only just add up", () => heavy())
   timed("a deadline of 200,000, checked at every step", () => deadline(200_000, 50_001, 500_000))
-  timed("1,000 wide for 2,000 decisions", () => tracking(1000, 2000, 30))
-  timed("a million wide for 3 decisions", () => tracking(1_000_000, 3, 2))
+  timed("1,000 wide for 2,000 decisions", () => wide(1000, 2000, :decide_by_lag(30)))
+  timed("a million wide for 3 decisions", () => wide(1_000_000, 3, :decide_by_lag(2)))
 }
