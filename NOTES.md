@@ -31,5 +31,7 @@
   so a bad call shows up at once.
 - A candidate that has already been dropped still needs a place among the scores, but its score is
   ignored, even if it's NaN. 0 ties with -0.
+- If several candidates are at fault for the same reason, a refusal names the first that the call
+  was given.
 - By total, weights that are all 0 aren't refused. They tie, so the lowest-numbered survivor's branch
   wins.

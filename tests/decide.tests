@@ -53,6 +53,13 @@ test "a decision stops as soon as both the lag and the limit are met" {
   expect tails.stored_count() == 2
 }
 
+test "a limit of 0 with no lag leaves nothing stored" {
+  var by_total = five_survivors(), by_best = five_survivors()
+  expect by_total.decide(five_scores, :by_total, limit: 0) == outcome([4, 1, 2, 0], "b e k")
+  expect by_best.decide(five_scores, :by_best, limit: 0) == outcome([4, 0, 2, 3], "a d i")
+  expect by_total.stored_count() == 0 and by_best.stored_count() == 0
+}
+
 test "equal totals are settled by best" {
   var tails = five_survivors()
   pruned = tails.decide([1.0, 4.0, 1.0, 2.0, 4.0], :by_total, lag: 2)

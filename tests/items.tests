@@ -1,5 +1,6 @@
 // Items that can't be copied, that have a cleanup, or that are none.
 import tails { Candidate, Child, Tails }
+import ./helpers { five_scores }
 
 unique type Ticket { number: Int }
 
@@ -29,6 +30,16 @@ test "an item is dropped by the call that abandons it, and not if it's released"
   pruned = tails.prune(0, [1.0, 2.0])
   expect given_back() == ["a", "b", "d"]
   expect pruned.released.map(buffer => buffer.name) == ["c", "e"]
+}
+
+test "a decision drops each item that it abandons once, and not the one that it releases" {
+  var tails = Tails<Buffer>.new()
+  _ = tails.advance(buffers([(0, "a"), (0, "b"), (0, "c")]))
+  _ = tails.advance(buffers([(0, "d"), (1, "e"), (1, "f"), (2, "g")]))
+  _ = tails.advance(buffers([(1, "h"), (0, "i"), (2, "j"), (1, "k"), (3, "l")]))
+  decided = tails.decide(five_scores, :by_total, lag: 2)
+  expect given_back() == ["a", "c", "d", "g", "i", "l"]
+  expect decided.released.map(buffer => buffer.name) == ["b"]
 }
 
 test "a refused step drops the items that it was given, and no others" {
