@@ -204,4 +204,4 @@ The wording of a `Refusal` is only tested, and so are the order of a decision's 
 
 By total, it's only tested that a branch never loses to one that's lighter by more than rounding. tests/totals.tests checks that against exact sums, with weights from the smallest float to the largest.
 
-test/importers.sh adds the package to a new project, and releases and runs the first three examples above. It does the same for a program with Text, record and uncopyable items, which also proves a claim of its own from the package's. test/pruners.sh does that for claims about `prune`, and slow/deciders.sh for `decide` and `branches`. That one takes a minute or more, so run it by hand, from this folder, after you change them or their proofs. test/careful.sh releases and runs the program under "Ruling out panics", and checks which calls `must not panic` rejects.
+test/readme.sh adds the package to a new project, and releases and runs each example above. test/importers.sh does the same for a program with Text, record and uncopyable items, which also proves a claim of its own from the package's. test/pruners.sh does that for claims about `prune`, and slow/deciders.sh for `decide` and `branches`. That one takes a minute or more, so run it by hand, from this folder, after you change them or their proofs. test/must_not_panic.sh checks which calls `must not panic` rejects.

@@ -1,41 +1,9 @@
 #!/bin/sh
-# Adds the package to a new project, as a user would, and then releases and runs programs that
-# import it. A release can stop on a proof for the importer's own type of item, which no test or
-# proof inside the package would show.
-set -eu
+# Releases and runs a program that steps, reads and prunes with each kind of item, and whose own
+# claim rests on those of `advance` and `tail`.
+. test/importer/setup.sh
 
-package=$PWD
-work=$(mktemp -d)
-trap 'rm -rf "$work"' EXIT
-
-cd "$work"
-stet new importer tool empty
-cd importer
-stet add "$package" local/tails
-
-# Releases src/main.stet, and compares what it prints with standard input.
-expect_release_to_print() {
-  cat > "$work/expected"
-  stet release
-  out/main > "$work/printed"
-  diff "$work/expected" "$work/printed"
-}
-
-for example in 1 2 3; do
-  echo "The README's example $example prints what its comments say."
-  awk -v wanted="$example" '/^```$/ { inside = 0 } inside; /^```stet$/ { inside = ++seen == wanted }' \
-    "$package/README.md" > src/main.stet
-  sed -n 's|.*Console\.print.*  // ||p' src/main.stet | expect_release_to_print
-  test -s "$work/printed"
-done
-
-echo "Stepping, reading and pruning work with Text, record and uncopyable items, and a user's own claim is proved."
-cat > src/main.stet <<'END'
-import local/tails { Child, Tails }
-
-data Word { spelling: Text, weight: F64 }
-unique type Permit { holder: Text }
-
+write_program <<'END'
 // The survivors are "a c" and "b d", until pruning leaves only the second.
 fn run<T: Owned>(make: fn(Str) -> T, name: fn(T) -> Text) {
   var beam = Tails<T>.new()
@@ -57,9 +25,7 @@ fn next_words(edit beam: Tails<Text>, take children: List<Child<Text>>) -> List<
 }
 
 fn main() {
-  run(text => Text(text), text => text)
-  run(text => Word { spelling: text, weight: 0.5 }, word => word.spelling)
-  run(text => Permit { holder: text }, permit => permit.holder)
+  run_each_kind()
 
   var beam = Tails<Text>.new()
   Console.print(next_words(edit beam, [Child { parent: 0, item: "e" }]).join(" "))

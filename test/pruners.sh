@@ -1,23 +1,9 @@
 #!/bin/sh
-# As test/importers.sh, for a program whose own claims rest on those of `prune`, with a floor and
-# without. Its release looks for all of a pruning's proofs again, for each type of item.
-set -eu
+# Releases and runs a program whose own claims rest on those of `prune`, with a floor and without.
+# Its release looks for all of a pruning's proofs again, for each kind of item.
+. test/importer/setup.sh
 
-package=$PWD
-work=$(mktemp -d)
-trap 'rm -rf "$work"' EXIT
-
-cd "$work"
-stet new importer tool empty
-cd importer
-stet add "$package" local/tails
-
-cat > src/main.stet <<'END'
-import local/tails { Child, Tails }
-
-data Word { spelling: Text, weight: F64 }
-unique type Permit { holder: Text }
-
+write_program <<'END'
 fn cut<T: Owned>(edit beam: Tails<T>, scores: [F64], floor: F64) -> List<Int> {
   claim if succeeds { every dropped in result { scores[dropped] < floor } }
 
@@ -40,16 +26,10 @@ fn run<T: Owned>(make: fn(Str) -> T, name: fn(T) -> Text) {
   Console.print("{dropped} {released}")
 }
 
-fn main() {
-  run(text => Text(text), text => text)
-  run(text => Word { spelling: text, weight: 0.5 }, word => word.spelling)
-  run(text => Permit { holder: text }, permit => permit.holder)
-}
+fn main() { run_each_kind() }
 END
 
-stet release
-out/main > "$work/printed"
-diff - "$work/printed" <<'END'
+expect_release_to_print <<'END'
 [0] b
 [0] b
 [0] b
