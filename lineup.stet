@@ -4,7 +4,7 @@
 // Don't find a total as the difference of two running sums. A large score outside the run would
 // swallow the small ones inside it.
 
-import ./tails { Candidate, is_stronger, outranks }
+import ./strength { Candidate, is_stronger, outranks }
 
 // The candidates at `from..to` in a lineup, with the sum of their scores and the best of them.
 internal data Run { from: Size, to: Size, total: F64, best: Candidate }

@@ -10,11 +10,13 @@ part decide, laws, proofs/decide, proofs/tails
 
 import ./jumps { are_skewed, bits, next_jump, searches_are_short, stay_skewed }
 import ./lineup { Lineup, Run, have_no_negatives, have_scores, is_sum, is_weighed }
+import ./strength { is_stronger }
 import ./tree { Slot, Tree }
 
-// A candidate's number in the newest generation, which is its position in the list that `advance`
-// was last given. So it also indexes any list that you keep beside that one, such as the scores.
-pub type Candidate = Int
+// A candidate's number in the newest generation. It's an Int, and is its position in the list that
+// `advance` was last given. So it also indexes any list that you keep beside that one, such as the
+// scores.
+pub type Candidate = strength.Candidate
 
 // A candidate of the next generation, which is its parent's sequence with one more item.
 pub data Child<T: Owned> { parent: Candidate, item: T }
@@ -569,12 +571,6 @@ fn Tails.strongest_first(self, scores: [F64]) -> List<Candidate> {
   ranking
 }
 
-internal fn is_stronger(scores: [F64], a: Candidate, b: Candidate) -> Bool {
-  require 0 <= a < scores.size, 0 <= b < scores.size
-
-  scores[a] > scores[b] or (scores[a] == scores[b] and a < b)
-}
-
 fn Tails.tip(self, candidate: Candidate) -> Slot fails Refusal {
   if not @is_survivor(candidate) { fail :not_a_survivor(candidate) }
   survivor_tip(@tips, candidate)
@@ -654,12 +650,9 @@ pub spec fn Tails.continues_from(self, before: Tails<T>, items: [T]) -> Bool {
     }
 }
 
-// The higher score wins, or in a tie the lower number.
-pub spec fn outranks(scores: [F64], a: Int, b: Int) -> Bool {
-  0 <= a < scores.size
-    and 0 <= b < scores.size
-    and if a < b { scores[a] >= scores[b] } else { scores[a] > scores[b] }
-}
+// Whether both have scores, and `a` wins. The higher score wins, or in a tie the lower number.
+// It's defined in strength.stet, where the lineup can use it too, and is named here for importers.
+pub spec fn outranks(scores: [F64], a: Int, b: Int) -> Bool { strength.outranks(scores, a, b) }
 
 // Whether no survivor scores more than this one, and none with a lower number scores as much.
 pub spec fn Tails.is_best(self, scores: [F64], best: Int) -> Bool {
