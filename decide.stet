@@ -298,12 +298,6 @@ fn Tails.drop_branch(edit self, members: [Candidate], other: Candidate) -> List<
 
 // The claims are written in terms of these definitions, which are never compiled.
 
-// Whether pruning would accept these scores.
-pub spec fn Tails.can_rank_by(self, scores: [F64]) -> Bool {
-  scores.size == @candidate_count()
-    and every candidate, score in scores { not (@is_survivor(candidate) and score.is_nan()) }
-}
-
 // Whether a decision by total would accept these scores, given that pruning would.
 pub spec fn Tails.can_add_up(self, scores: [F64]) -> Bool {
   @can_weigh_by(scores) and @total_before(scores, scores.size) != F64.infinity()

@@ -6,7 +6,7 @@
 
 pub module
 
-part decide, laws, proofs/decide, proofs/tails
+part dropping, prune, decide, laws, proofs/decide, proofs/tails
 
 import ./jumps { are_skewed, bits, next_jump, searches_are_short, stay_skewed }
 import ./lineup { Lineup, Run, have_no_negatives, have_scores, is_sum, is_weighed }
@@ -20,12 +20,6 @@ pub type Candidate = strength.Candidate
 
 // A candidate of the next generation, which is its parent's sequence with one more item.
 pub data Child<T: Owned> { parent: Candidate, item: T }
-
-// What a pruning or a decision did.
-pub data Pruned<T: Owned> {
-  dropped: List<Candidate>,  // In the order that they went.
-  released: List<T>,         // Oldest first.
-}
 
 // Why a call was refused. A refused call leaves the population as it was.
 pub type Refusal =
@@ -401,176 +395,6 @@ fn cut_childless<T: Owned>(
   }
 }
 
-// Drops the weakest survivors, one at a time, until at most `limit` items are stored. A lone
-// survivor's items are all released, so any limit can be met, and 0 forces a final decision.
-//
-// Those that score below `floor` are dropped even if the limit is met. But the strongest always
-// stays, so if all are below the floor, it's left alone and all its items are released.
-//
-// `scores` has a score for each candidate of the newest generation, and higher is stronger. Of two
-// that tie, the one with the lower number is stronger. Those that are kept keep their numbers.
-pub fn Tails.prune(edit self, limit: Size, scores: [F64], floor: F64? = none) -> Pruned<T>
-    fails Refusal {
-  spec start = old self
-  spec can_rank = start.can_rank_by(scores)
-
-  claim never panics
-  claim terminates
-  claim succeeds == (can_rank and not (floor is some(least) and least.is_nan()))
-  claim if scores.size != start.candidate_count() { fails :wrong_score_count }
-  claim if not can_rank and scores.size == start.candidate_count() {
-    fails :nan_score(named) and start.is_survivor(named) and scores[named].is_nan()
-  }
-
-  claim if fails and can_rank { fails :nan_floor }
-  claim if fails or (start.stored_count() <= limit and start.clears(scores, floor)) {
-    identical(self, start)
-  }
-
-  claim if succeeds {
-    @stored_count() <= limit and @continues_from(start, result.released)
-  }
-
-  // None is left below the floor, unless it's the best.
-  claim if succeeds {
-    every kept in 0..scores.size {
-      if @is_survivor(kept) { reaches(scores, kept, floor) or start.is_best(scores, kept) }
-    }
-  }
-
-  // If the limit was already met, nobody who reaches the floor is lost.
-  claim if succeeds and start.stored_count() <= limit {
-    every candidate in 0..scores.size {
-      if start.is_survivor(candidate) and reaches(scores, candidate, floor) {
-        @is_survivor(candidate)
-      }
-    }
-  }
-
-  // It names just those that it dropped.
-  claim if succeeds {
-    every candidate: Candidate {
-      result.dropped.has(candidate)
-        == (start.is_survivor(candidate) and not @is_survivor(candidate))
-    }
-  }
-
-  // They were the weakest, and they went in order.
-  claim if succeeds {
-    every dropped in result.dropped {
-      every kept in 0..scores.size {
-        if @is_survivor(kept) { outranks(scores, kept, dropped) }
-      }
-    }
-  }
-
-  claim if succeeds {
-    every j in 0..result.dropped.size {
-      every i in 0..j { outranks(scores, result.dropped[j], result.dropped[i]) }
-    }
-  }
-
-  // However tight the limit or high the floor, the best candidate is never lost.
-  claim if succeeds {
-    every best in 0..scores.size {
-      if start.is_best(scores, best) { @is_survivor(best) }
-    }
-  }
-
-  // A limit of 0 is a final decision, and hands over the whole of the winner's history.
-  claim if succeeds and limit == 0 {
-    every best in 0..scores.size {
-      if start.is_best(scores, best) { identical(@released(), start.history(best)) }
-    }
-  } by {
-    // With nothing stored, each survivor's last node is the root.
-    prove every candidate in 0..scores.size {
-      if @is_survivor(candidate) { slot_of(@tips, candidate) == @tree.root }
-    }
-  }
-
-  // Once the limit was met, only those below the floor went, since each went by a call of `drop`.
-  claim before Tails<T>.drop(tails, dropped, _) {
-    tails.stored_count() > limit or not reaches(scores, dropped, floor)
-  }
-
-  claim if succeeds { Tails<T>.drop.calls.size == result.dropped.size }
-
-  @check_scores(scores)
-  if floor is some(least) and least.is_nan() { fail :nan_floor }
-
-  var pruned = Pruned<T> { dropped: [], released: [] }
-  if @stored_count() <= limit and not @has_survivor_below(scores, floor) { return pruned }
-
-  var ranking = @strongest_first(scores)
-  while @stored_count() > limit
-      or (ranking.size > 1 and is_below(scores[ranking[ranking.size - 1]], floor)) {
-    invariant @continues_from(start, pruned.released) and ranking.size > 0
-    invariant is_ranked(scores, ranking) and start.is_best(scores, ranking[0])
-    invariant every candidate: Candidate { ranking.has(candidate) == @is_survivor(candidate) }
-
-    decreases ranking.size
-
-    proof if ranking.size == 1 { lone_survivor_stores_nothing(self, ranking[0]) }
-    weakest = ranking.pop() else panic("there is always a survivor")
-    pruned.released.append(@drop(weakest, ranking[0]))
-    pruned.dropped.push(weakest)
-  }
-
-  pruned
-}
-
-fn Tails.check_scores(self, scores: [F64]) fails Refusal {
-  claim succeeds == @can_rank_by(scores)
-  claim if scores.size != @candidate_count() { fails :wrong_score_count }
-  claim if fails and scores.size == @candidate_count() {
-    fails :nan_score(named) and @is_survivor(named) and scores[named].is_nan()
-  }
-
-  if scores.size != @tips.size { fail :wrong_score_count }
-  for candidate, score in scores {
-    if score.is_nan() and @is_survivor(candidate) { fail :nan_score(candidate) }
-  }
-}
-
-fn Tails.has_survivor_below(self, scores: [F64], floor: F64?) -> Bool {
-  least = floor else return false
-  for candidate, score in scores {
-    if score < least and @is_survivor(candidate) { return true }
-  }
-
-  false
-}
-
-fn is_below(score: F64, floor: F64?) -> Bool { floor is some(least) and score < least }
-
-// Returns the items that this releases. `other` can be any other survivor.
-fn Tails.drop(edit self, survivor: Candidate, other: Candidate) -> List<T> {
-  proved require @is_survivor(survivor) and @is_survivor(other) and survivor != other
-  claim @continues_from(old self, result)
-  claim every candidate: Candidate {
-    @is_survivor(candidate) == ((old self).is_survivor(candidate) and candidate != survivor)
-  }
-
-  @tree.cut_if_leaf(survivor_tip(@tips, survivor))
-  @tips[survivor] = none
-  @tree.take_trunk(survivor_tip(@tips, other))
-}
-
-fn Tails.strongest_first(self, scores: [F64]) -> List<Candidate> {
-  proved require scores.size == @tips.size
-  proved require every candidate, score in scores {
-    not (@is_survivor(candidate) and score.is_nan())
-  }
-
-  claim result.size > 0 and is_ranked(scores, result)
-  claim every candidate: Candidate { result.has(candidate) == @is_survivor(candidate) }
-
-  var ranking = @survivors()
-  ranking.sort_with((a, b) => is_stronger(scores, a, b))
-  ranking
-}
-
 fn Tails.tip(self, candidate: Candidate) -> Slot fails Refusal {
   if not @is_survivor(candidate) { fail :not_a_survivor(candidate) }
   survivor_tip(@tips, candidate)
@@ -631,50 +455,6 @@ pub spec fn is_rising(candidates: [Candidate]) -> Bool {
   }
 }
 
-// Whether all that has changed since `before` is that some survivors were dropped, and `items` were
-// released.
-pub spec fn Tails.continues_from(self, before: Tails<T>, items: [T]) -> Bool {
-  @length == before.length
-    and @longest_tail == before.longest_tail
-    and @candidate_count() == before.candidate_count()
-    and @slot_count() == before.slot_count()
-    and identical(@released(), before.released() + items)
-    and every candidate in 0..@tips.size {
-      if @is_survivor(candidate) {
-        before.is_survivor(candidate)
-          and identical(@history(candidate), before.history(candidate))
-          and every position in 0..@length {
-            @ancestor(candidate, position) == before.ancestor(candidate, position)
-          }
-      }
-    }
-}
-
-// Whether both have scores, and `a` wins. The higher score wins, or in a tie the lower number.
-// It's defined in strength.stet, where the lineup can use it too, and is named here for importers.
-pub spec fn outranks(scores: [F64], a: Int, b: Int) -> Bool { strength.outranks(scores, a, b) }
-
-// Whether no survivor scores more than this one, and none with a lower number scores as much.
-pub spec fn Tails.is_best(self, scores: [F64], best: Int) -> Bool {
-  0 <= best < scores.size and @is_survivor(best) and every other, score in scores {
-    if @is_survivor(other) {
-      score < scores[best] or (score == scores[best] and best <= other)
-    }
-  }
-}
-
-// Whether a candidate scores at least the floor, if there is one.
-pub spec fn reaches(scores: [F64], candidate: Int, floor: F64?) -> Bool {
-  0 <= candidate < scores.size and if floor is some(least) { scores[candidate] >= least }
-}
-
-// Whether every survivor reaches the floor.
-pub spec fn Tails.clears(self, scores: [F64], floor: F64?) -> Bool {
-  every candidate in 0..scores.size {
-    if @is_survivor(candidate) { reaches(scores, candidate, floor) }
-  }
-}
-
 // Whether these are the groups, by slot, of the first `count` candidates.
 spec fn are_groups(groups: [List<Candidate>], slots: [Slot?], count: Int) -> Bool {
   count <= slots.size
@@ -692,12 +472,6 @@ spec fn are_groups(groups: [List<Candidate>], slots: [Slot?], count: Int) -> Boo
     and every candidate in 0..count {
       slots[candidate] is none or any group in groups { slots[group[0]] == slots[candidate] }
     }
-}
-
-spec fn is_ranked(scores: [F64], ranking: [Candidate]) -> Bool {
-  every j in 0..ranking.size {
-    every i in 0..j { outranks(scores, ranking[i], ranking[j]) }
-  }
 }
 
 spec fn slot_of(tips: [Slot?], candidate: Int) -> Int {
