@@ -386,19 +386,3 @@ pub spec fn outweighs(
     }
   }
 }
-
-// The number of positions at which two survivors have the same ancestor.
-pub spec fn Tails.shared_count(self, a: Candidate, b: Candidate) -> Int {
-  opaque
-
-  claim if @is_survivor(a) and @is_survivor(b) {
-    @released().size <= result <= @length
-      and (result == @length) == (a == b)
-      and every position in 0..@length {
-        (@ancestor(a, position) == @ancestor(b, position)) == (position < result)
-      }
-  }
-
-  if not (@is_survivor(a) and @is_survivor(b)) { return 0 }
-  tree.fork_by_parents(@tree, slot_of(@tips, a), slot_of(@tips, b))
-}

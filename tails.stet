@@ -3,10 +3,14 @@
 //
 // Once all the survivors descend from an item, it's released: the call that settled it returns it,
 // and it's no longer stored. The rest of a survivor's history is its tail.
+//
+// This file has the population and the calls that read it. `advance`, `branches`, `prune` and
+// `decide` each have a part of their own, with the definitions that their claims need.
 
 pub module
 
-part dropping, prune, decide, laws, proofs/decide, proofs/tails
+part advance, branches, dropping, prune, decide, laws
+part proofs/decide, proofs/tails
 
 import ./jumps { are_skewed, bits, next_jump, searches_are_short, stay_skewed }
 import ./lineup { Lineup, Run, have_no_negatives, have_scores, is_sum, is_weighed }
@@ -17,9 +21,6 @@ import ./tree { Slot, Tree }
 // `advance` was last given. So it also indexes any list that you keep beside that one, such as the
 // scores.
 pub type Candidate = strength.Candidate
-
-// A candidate of the next generation, which is its parent's sequence with one more item.
-pub data Child<T: Owned> { parent: Candidate, item: T }
 
 // Why a call was refused. A refused call leaves the population as it was.
 pub type Refusal =
@@ -169,232 +170,6 @@ pub fn Tails.parting(self, first: Candidate, second: Candidate) -> Size fails Re
   shared
 }
 
-// Groups the survivors by their ancestor at `position`. Each branch is in rising order, and they
-// come in order of their lowest members. A position outside the history has no branches.
-pub fn Tails.branches(self, position: Int) -> List<List<Candidate>> {
-  claim never panics
-  claim terminates
-  claim result.is_empty() == not (0 <= position < @length)
-  claim every branch in result {
-    branch.size > 0 and is_rising(branch) and @is_branch_of(branch[0], position, branch)
-  }
-
-  claim every j in 0..result.size {
-    every i in 0..j {
-      result[i].size > 0 and result[j].size > 0 and result[i][0] < result[j][0]
-    }
-  }
-
-  claim if 0 <= position < @length {
-    every candidate: Candidate {
-      if @is_survivor(candidate) {
-        any branch in result { branch.has(candidate) }
-      }
-    }
-  }
-
-  if not 0 <= position < @length { return [] }
-  survivors = @survivors()
-  if position < @released_count() {
-    proof all_share_released_ancestors(self, survivors[0])
-    return [survivors]
-  }
-
-  var ancestors = List<Slot?>()
-  for candidate in 0..@tips.size {
-    invariant ancestors.size == candidate
-    invariant every other, ancestor in ancestors {
-      (ancestor is not none) == @is_survivor(other)
-        and if ancestor is some(slot) { slot == @ancestor(other, position) }
-    }
-
-    ancestors.push(if @is_survivor(candidate) { @ancestor_slot(candidate, position) } else { none })
-  }
-
-  group_by_slot(ancestors)
-}
-
-// Groups the candidates that have the same slot, and leaves out those that have none.
-fn group_by_slot(slots: [Slot?]) -> List<List<Candidate>> {
-  claim are_groups(result, slots, slots.size)
-
-  var groups = List<List<Candidate>>(), places = Map<Slot, Size>()
-  for candidate, found in slots {
-    invariant are_groups(groups, slots, candidate)
-    invariant every slot, place in places {
-      place < groups.size and slots[groups[place][0]] == slot
-    }
-
-    invariant every place, group in groups {
-      slots[group[0]] is some(slot) and places.get(slot) == place
-    }
-
-    slot = found else continue
-    if places.get(slot) is some(place) {
-      groups[place].push(candidate)
-    } else {
-      places[slot] = groups.size
-      groups.push([candidate])
-    }
-  }
-
-  groups
-}
-
-// Replaces the survivors with `children`, which are numbered from 0 in the order given. A survivor
-// that has no child dies, and the items that only the dead had are freed. Returns the items that
-// this releases, oldest first. If it's refused, it drops `children`.
-pub fn Tails.advance(edit self, take children: List<Child<T>>) -> List<T> fails Refusal {
-  spec before = old self
-  spec given = old children
-
-  claim never panics except [tree.too_deep]
-  claim terminates
-  claim succeeds == (given.size > 0 and every child in given { before.is_survivor(child.parent) })
-  claim if fails { identical(self, before) }
-  claim if given.size == 0 { fails :no_children }
-  claim if fails and given.size > 0 {
-    fails :not_a_survivor(named)
-      and not before.is_survivor(named)
-      and any child in given { child.parent == named }
-  }
-
-  claim if succeeds {
-    @length == before.length + 1 and identical(@released(), before.released() + result)
-  }
-
-  claim if succeeds { @candidate_count() == given.size }
-  claim if succeeds {
-    every candidate: Candidate { @is_survivor(candidate) == (0 <= candidate < given.size) }
-  }
-
-  claim if succeeds {
-    every number, child in given {
-      identical(@history(number), before.history(child.parent) + [child.item])
-        and every position in 0..before.length {
-          @ancestor(number, position) == before.ancestor(child.parent, position)
-        }
-    }
-  }
-
-  // Each child is an ancestor in its own right, even if another has the same parent and item.
-  claim if succeeds {
-    every j in 0..given.size {
-      every i in 0..j { @ancestor(i, before.length) != @ancestor(j, before.length) }
-    }
-  }
-
-  // The children are added before anything is freed, and they fill the vacant slots first.
-  claim if succeeds {
-    @slot_count() == max(before.slot_count(), before.stored_count() + given.size + 1)
-  }
-
-  claim if succeeds {
-    @longest_tail == max(before.longest_tail, @length - before.released().size)
-  }
-
-  if children.is_empty() { fail :no_children }
-  for child in children {
-    if not @is_survivor(child.parent) { fail :not_a_survivor(child.parent) }
-  }
-
-  tips = add_children(edit @tree, @tips, children, proof_only(@length))
-  cut_childless(edit @tree, @tips, proof_only(tips), proof_only(@length))
-  @tips = tips
-  @length += 1
-  @jumps = proof_only(before.jumps + [next_jump(before.jumps, before.released().size)])
-  @longest_tail = proof_only(max(@longest_tail, @length - before.released().size))
-  proof stay_skewed(before.jumps, @jumps, before.released().size, @longest_tail)
-  @tree.take_trunk(survivor_tip(@tips, 0))
-}
-
-// Returns the children's tips.
-fn add_children<T: Owned>(
-  edit tree: Tree<T>,
-  parents: [Slot?],
-  take children: List<Child<T>>,
-  length: ProofOnly<Size>,
-) -> List<Slot?> {
-  spec before = old tree
-  spec given = old children
-
-  proved require are_leaves_at(before, parents, length) and has_every_leaf(before, parents)
-  proved require every child in given {
-    0 <= child.parent < parents.size and parents[child.parent] is not none
-  }
-
-  claim result.size == given.size
-    and are_leaves_at(tree, result, length + 1)
-    and are_distinct(result)
-  claim tree.slot_count() == max(before.slot_count(), before.size() + given.size + 1)
-  claim every number, child in given {
-    continues(tree, result[number], before, parents[child.parent], child.item)
-  }
-
-  claim tree.root == before.root and every slot: Slot {
-    if before.has(slot) { tree.keeps(before, slot) }
-  }
-
-  claim every slot: Slot {
-    if tree.is_leaf(slot) and slot != tree.root { parents.has(slot) or result.has(slot) }
-  }
-
-  var tips = List<Slot?>()
-  for at, child in take children {
-    invariant tips.size == at and are_leaves_at(tree, tips, length + 1) and are_distinct(tips)
-    invariant tree.size() == before.size() + at
-    invariant every number in 0..at {
-      continues(tree, tips[number], before, parents[given[number].parent], given[number].item)
-    }
-
-    invariant tree.root == before.root and every slot: Slot {
-      if before.has(slot) { tree.keeps(before, slot) }
-    }
-
-    tips.push(tree.add(survivor_tip(parents, child.parent), take child.item))
-  }
-
-  tips
-}
-
-// Frees the branches of the parents that got no children.
-fn cut_childless<T: Owned>(
-  edit tree: Tree<T>,
-  parents: [Slot?],
-  tips: ProofOnly<List<Slot?>>,
-  length: ProofOnly<Size>,
-) {
-  spec before = old tree
-
-  proved require are_distinct(parents) and are_leaves_at(before, tips, length + 1)
-  proved require every parent in parents {
-    if parent is some(slot) { before.has(slot) and before.depth(slot) == length }
-  }
-
-  proved require every slot: Slot {
-    if before.is_leaf(slot) and slot != before.root { parents.has(slot) or tips.has(slot) }
-  }
-
-  claim are_leaves_at(tree, tips, length + 1) and has_every_leaf(tree, tips)
-  claim tree.root == before.root and tree.keeps(before, tree.root)
-  claim tree.slot_count() == before.slot_count()
-  claim every tip in tips {
-    if tip is some(slot) { tree.keeps(before, slot) }
-  }
-
-  for at, parent in parents {
-    invariant every i in at..parents.size {
-      if parents[i] is some(slot) { tree.keeps(before, slot) }
-    }
-
-    invariant every slot: Slot {
-      if tree.is_leaf(slot) and slot != tree.root { parents[at..].has(slot) or tips.has(slot) }
-    }
-
-    if parent is some(slot) { tree.cut_if_leaf(slot) }
-  }
-}
-
 fn Tails.tip(self, candidate: Candidate) -> Slot fails Refusal {
   if not @is_survivor(candidate) { fail :not_a_survivor(candidate) }
   survivor_tip(@tips, candidate)
@@ -435,12 +210,20 @@ pub spec fn Tails.ancestor(self, survivor: Int, position: Int) -> Int {
   if 0 <= position < path.size - 1 { path[position + 1] } else { -1 }
 }
 
-// Whether `members` has just the survivors that share this one's ancestor at `position`, each once.
-pub spec fn Tails.is_branch_of(self, survivor: Int, position: Int, members: [Candidate]) -> Bool {
-  has_no_repeats(members) and every other: Candidate {
-    members.has(other)
-      == (@is_survivor(other) and @ancestor(other, position) == @ancestor(survivor, position))
+// The number of positions at which two survivors have the same ancestor.
+pub spec fn Tails.shared_count(self, a: Candidate, b: Candidate) -> Int {
+  opaque
+
+  claim if @is_survivor(a) and @is_survivor(b) {
+    @released().size <= result <= @length
+      and (result == @length) == (a == b)
+      and every position in 0..@length {
+        (@ancestor(a, position) == @ancestor(b, position)) == (position < result)
+      }
   }
+
+  if not (@is_survivor(a) and @is_survivor(b)) { return 0 }
+  tree.fork_by_parents(@tree, slot_of(@tips, a), slot_of(@tips, b))
 }
 
 pub spec fn has_no_repeats(candidates: [Candidate]) -> Bool {
@@ -453,25 +236,6 @@ pub spec fn is_rising(candidates: [Candidate]) -> Bool {
   every j in 0..candidates.size {
     every i in 0..j { candidates[i] < candidates[j] }
   }
-}
-
-// Whether these are the groups, by slot, of the first `count` candidates.
-spec fn are_groups(groups: [List<Candidate>], slots: [Slot?], count: Int) -> Bool {
-  count <= slots.size
-    and (every group in groups {
-      group.size > 0 and 0 <= group[0] < count and slots[group[0]] is not none and is_rising(group)
-    })
-    and (every group in groups {
-      every other: Candidate {
-        group.has(other) == (0 <= other < count and slots[other] == slots[group[0]])
-      }
-    })
-    and (every j in 0..groups.size {
-      every i in 0..j { groups[i][0] < groups[j][0] }
-    })
-    and every candidate in 0..count {
-      slots[candidate] is none or any group in groups { slots[group[0]] == slots[candidate] }
-    }
 }
 
 spec fn slot_of(tips: [Slot?], candidate: Int) -> Int {
@@ -500,19 +264,4 @@ spec fn has_every_leaf<T: Owned>(tree: Tree<T>, tips: [Slot?]) -> Bool {
   every slot: Slot {
     if tree.is_leaf(slot) and slot != tree.root { tips.has(slot) }
   }
-}
-
-// Whether `tip` is a node that adds `item` to a node of an earlier tree.
-spec fn continues<T: Owned>(
-  tree: Tree<T>,
-  tip: Slot?,
-  before: Tree<T>,
-  parent: Slot?,
-  item: T,
-) -> Bool {
-  tip is some(slot)
-    and parent is some(above)
-    and tree.path(slot) == before.path(above) + [slot]
-    and tree.jumps(slot) == before.jumps_with_child(above)
-    and identical(tree.history(slot), before.history(above) + [item])
 }
