@@ -44,10 +44,7 @@ pub fn Tails.decide(
 
   // It names just those that it dropped, and each of them once.
   claim if succeeds {
-    has_no_repeats(result.dropped) and every candidate: Candidate {
-      result.dropped.has(candidate)
-        == (start.is_survivor(candidate) and not @is_survivor(candidate))
-    }
+    has_no_repeats(result.dropped) and @has_lost_just(start, result.dropped)
   }
 
   // Each time, it drops the weakest whole branch, and only while a bound is exceeded.
@@ -71,11 +68,7 @@ pub fn Tails.decide(
   }
 
   // By best, the best candidate is never lost.
-  claim if succeeds and weighing is :by_best {
-    every best in 0..scores.size {
-      if start.is_best(scores, best) { @is_survivor(best) }
-    }
-  }
+  claim if succeeds and weighing is :by_best { @keeps_the_best(start, scores) }
 
   @check_scores(scores)
   if weighing is :by_total { @check_addable(scores) }
@@ -91,17 +84,10 @@ pub fn Tails.decide(
     invariant branches.size > 0 and are_ranked(lineup, weighing, branches)
     invariant @are_in(lineup.order, branches)
     invariant branches.size == 1 or @are_parted(lineup.order, branches)
-    invariant has_no_repeats(pruned.dropped) and every candidate: Candidate {
-      pruned.dropped.has(candidate)
-        == (start.is_survivor(candidate) and not @is_survivor(candidate))
-    }
-
+    invariant has_no_repeats(pruned.dropped) and @has_lost_just(start, pruned.dropped)
     invariant Tails<T>.drop.calls.size == pruned.dropped.size
     invariant @shares_only_released(start)
-    invariant weighing is :by_total or every best in 0..scores.size {
-      if start.is_best(scores, best) { @is_survivor(best) }
-    }
-
+    invariant weighing is :by_total or @keeps_the_best(start, scores)
     decreases (
       @length - @released().size,
       if branches.size == 1 { lineup.order.size + 1 } else { branches.size },
@@ -278,17 +264,12 @@ fn Tails.drop_branch(edit self, members: [Candidate], other: Candidate) -> List<
   proved require is_rising(members) and every member in members { @is_survivor(member) }
   proved require @is_survivor(other) and not members.has(other)
   claim @continues_from(before, result) and Tails<T>.drop.calls.size == members.size
-  claim every candidate: Candidate {
-    @is_survivor(candidate) == (before.is_survivor(candidate) and not members.has(candidate))
-  }
+  claim @keeps_all_but(before, members)
 
   var released = List<T>()
   for at, member in members {
     invariant @continues_from(before, released) and Tails<T>.drop.calls.size == at
-    invariant every candidate: Candidate {
-      @is_survivor(candidate)
-        == (before.is_survivor(candidate) and not members[..at].has(candidate))
-    }
+    invariant @keeps_all_but(before, members[..at])
 
     released.append(@drop(member, other))
   }

@@ -25,9 +25,7 @@ fn Tails.check_scores(self, scores: [F64]) fails Refusal {
 fn Tails.drop(edit self, survivor: Candidate, other: Candidate) -> List<T> {
   proved require @is_survivor(survivor) and @is_survivor(other) and survivor != other
   claim @continues_from(old self, result)
-  claim every candidate: Candidate {
-    @is_survivor(candidate) == ((old self).is_survivor(candidate) and candidate != survivor)
-  }
+  claim @keeps_all_but(old self, [survivor])
 
   @tree.cut_if_leaf(survivor_tip(@tips, survivor))
   @tips[survivor] = none
@@ -72,4 +70,25 @@ pub spec fn Tails.continues_from(self, before: Tails<T>, items: [T]) -> Bool {
           }
       }
     }
+}
+
+// Whether `dropped` names every survivor of `before` that's now gone, and no one else.
+pub spec fn Tails.has_lost_just(self, before: Tails<T>, dropped: [Candidate]) -> Bool {
+  every candidate: Candidate {
+    dropped.has(candidate) == (before.is_survivor(candidate) and not @is_survivor(candidate))
+  }
+}
+
+// Whether the best survivor of `before` is still a survivor.
+pub spec fn Tails.keeps_the_best(self, before: Tails<T>, scores: [F64]) -> Bool {
+  every best in 0..scores.size {
+    if before.is_best(scores, best) { @is_survivor(best) }
+  }
+}
+
+// Whether the survivors are those of `before`, less these members.
+spec fn Tails.keeps_all_but(self, before: Tails<T>, members: [Candidate]) -> Bool {
+  every candidate: Candidate {
+    @is_survivor(candidate) == (before.is_survivor(candidate) and not members.has(candidate))
+  }
 }

@@ -48,12 +48,7 @@ pub fn Tails.prune(edit self, limit: Size, scores: [F64], floor: F64? = none) ->
   }
 
   // It names just those that it dropped.
-  claim if succeeds {
-    every candidate: Candidate {
-      result.dropped.has(candidate)
-        == (start.is_survivor(candidate) and not @is_survivor(candidate))
-    }
-  }
+  claim if succeeds { @has_lost_just(start, result.dropped) }
 
   // They were the weakest, and they went in order.
   claim if succeeds {
@@ -71,11 +66,7 @@ pub fn Tails.prune(edit self, limit: Size, scores: [F64], floor: F64? = none) ->
   }
 
   // However tight the limit or high the floor, the best candidate is never lost.
-  claim if succeeds {
-    every best in 0..scores.size {
-      if start.is_best(scores, best) { @is_survivor(best) }
-    }
-  }
+  claim if succeeds { @keeps_the_best(start, scores) }
 
   // A limit of 0 is a final decision, and hands over the whole of the winner's history.
   claim if succeeds and limit == 0 {
@@ -121,9 +112,9 @@ pub fn Tails.prune(edit self, limit: Size, scores: [F64], floor: F64? = none) ->
 }
 
 fn Tails.has_survivor_below(self, scores: [F64], floor: F64?) -> Bool {
-  least = floor else return false
+  if floor is none { return false }
   for candidate, score in scores {
-    if score < least and @is_survivor(candidate) { return true }
+    if is_below(score, floor) and @is_survivor(candidate) { return true }
   }
 
   false
@@ -132,11 +123,7 @@ fn Tails.has_survivor_below(self, scores: [F64], floor: F64?) -> Bool {
 fn is_below(score: F64, floor: F64?) -> Bool { floor is some(least) and score < least }
 
 fn Tails.strongest_first(self, scores: [F64]) -> List<Candidate> {
-  proved require scores.size == @tips.size
-  proved require every candidate, score in scores {
-    not (@is_survivor(candidate) and score.is_nan())
-  }
-
+  proved require @can_rank_by(scores)
   claim result.size > 0 and is_ranked(scores, result)
   claim every candidate: Candidate { result.has(candidate) == @is_survivor(candidate) }
 

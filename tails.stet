@@ -98,9 +98,7 @@ pub fn Tails.is_survivor(self, candidate: Candidate) -> Bool {
 pub fn Tails.survivors(self) -> List<Candidate> {
   claim not result.is_empty()
   claim every candidate: Candidate { result.has(candidate) == @is_survivor(candidate) }
-  claim every j in 0..result.size {
-    every i in 0..j { result[i] < result[j] }
-  }
+  claim is_rising(result)
 
   var survivors = List<Candidate>()
   for candidate, tip in @tips {

@@ -250,9 +250,7 @@ proof fn the_rest_remain<T: Owned>(
   require are_members(members, order, last)
 
   require tails.continues_from(before, released)
-  require every candidate: Candidate {
-    tails.is_survivor(candidate) == (before.is_survivor(candidate) and not members.has(candidate))
-  }
+  require tails.keeps_all_but(before, members)
 
   claim tails.are_in(order, rest)
   claim if rest.size > 1 { tails.are_parted(order, rest) and released.size == 0 }
@@ -278,9 +276,7 @@ proof fn branch_leaves_cleanly<T: Owned>(
   require before.continues_from(start, earlier), tails.continues_from(before, released)
   require before.shares_only_released(start), before.released().size < before.length
   require members.size > 0, before.is_branch_of(members[0], before.released().size, members)
-  require every candidate: Candidate {
-    tails.is_survivor(candidate) == (before.is_survivor(candidate) and not members.has(candidate))
-  }
+  require tails.keeps_all_but(before, members)
 
   claim tails.shares_only_released(start) and tails.continues_from(start, earlier + released)
 }
