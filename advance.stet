@@ -91,7 +91,7 @@ fn add_children<T: Owned>(
     and are_distinct(result)
   claim tree.slot_count() == max(before.slot_count(), before.size() + given.size + 1)
   claim every number, child in given {
-    continues(tree, result[number], before, parents[child.parent], child.item)
+    extends_parent(tree, result[number], before, parents[child.parent], child.item)
   }
 
   claim tree.root == before.root and every slot: Slot {
@@ -107,7 +107,7 @@ fn add_children<T: Owned>(
     invariant tips.size == at and are_leaves_at(tree, tips, length + 1) and are_distinct(tips)
     invariant tree.size() == before.size() + at
     invariant every number in 0..at {
-      continues(tree, tips[number], before, parents[given[number].parent], given[number].item)
+      extends_parent(tree, tips[number], before, parents[given[number].parent], given[number].item)
     }
 
     invariant tree.root == before.root and every slot: Slot {
@@ -161,7 +161,7 @@ fn cut_childless<T: Owned>(
 // The claims are written in terms of these definitions, which are never compiled.
 
 // Whether `tip` is a node that adds `item` to a node of an earlier tree.
-spec fn continues<T: Owned>(
+spec fn extends_parent<T: Owned>(
   tree: Tree<T>,
   tip: Slot?,
   before: Tree<T>,

@@ -114,9 +114,10 @@ pub fn Tails.decide(
   pruned
 }
 
-// Two branches whose totals both overflowed would tie, however far apart they really were. Once the
-// whole sum is finite, a branch's own can still overflow, as it's added in another order. But that
-// branch then has nearly all the weight, so it rightly wins.
+// Checks that no survivor's score is negative or infinite, and then that their sum is finite.
+//
+// A branch's own total can still overflow, since it's added in another order. But that branch then
+// has nearly all the weight, so it rightly wins.
 fn Tails.check_addable(self, scores: [F64]) fails Refusal {
   proved require @can_rank_by(scores)
   claim succeeds == @can_add_up(scores)
@@ -242,10 +243,10 @@ fn rank(lineup: Lineup, weighing: Weighing, edit branches: List<Run>) {
 
   claim are_ranked(lineup, weighing, branches)
 
-  branches.sort_with((a, b) => is_heavier(lineup.scores, weighing, a, b))
+  branches.sort_with((a, b) => is_stronger_branch(lineup.scores, weighing, a, b))
 }
 
-fn is_heavier(scores: [F64], weighing: Weighing, a: Run, b: Run) -> Bool {
+fn is_stronger_branch(scores: [F64], weighing: Weighing, a: Run, b: Run) -> Bool {
   if weighing is :by_total and a.total != b.total { return a.total > b.total }
   is_stronger(scores, a.best, b.best)
 }
@@ -284,7 +285,8 @@ pub spec fn Tails.can_add_up(self, scores: [F64]) -> Bool {
   @can_weigh_by(scores) and @total_before(scores, scores.size) != F64.infinity()
 }
 
-// Whether each survivor's score, taken alone, can count toward a total.
+// Whether no survivor's score is negative or infinite. Despite its name, this is only half of what
+// a decision by total asks, since their sum has to be finite too. `can_add_up` is the whole test.
 pub spec fn Tails.can_weigh_by(self, scores: [F64]) -> Bool {
   every candidate, score in scores {
     if @is_survivor(candidate) { score.is_finite() and score >= 0.0 }

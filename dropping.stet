@@ -54,7 +54,7 @@ pub spec fn Tails.is_best(self, scores: [F64], best: Int) -> Bool {
 }
 
 // Whether all that has changed since `before` is that some survivors were dropped, and `items` were
-// released.
+// released. Despite its name, it's about one generation, and never holds across an `advance`.
 pub spec fn Tails.continues_from(self, before: Tails<T>, items: [T]) -> Bool {
   @length == before.length
     and @longest_tail == before.longest_tail

@@ -1,16 +1,16 @@
 // Why a search by jumps takes logarithmic time, even though the root moves. This is all proof code.
 //
 // It's about one path through the tree. `jumps[depth]` is the depth to which the path's node at
-// `depth` jumps, and `floor` is the root's depth.
+// `depth` jumps.
 
 part proofs/jumps
 
 // Where a new node at the end of the path jumps to. Two jumps of the same length are merged, but
 // only if the second starts below the root, since the nodes above it are gone.
-internal spec fn next_jump(jumps: [Int], floor: Int) -> Int {
+internal spec fn next_jump(jumps: [Int], root_depth: Int) -> Int {
   parent = jumps.size - 1
   first = target(jumps, parent)
-  if first > floor and span(jumps, parent) == span(jumps, first) {
+  if first > root_depth and span(jumps, parent) == span(jumps, first) {
     target(jumps, first)
   } else {
     parent
@@ -39,9 +39,11 @@ internal spec fn bits(n: Int) -> Int {
 
 // Whether the jumps have the shape that keeps searches short, on a path whose part below the root
 // has never been longer than `longest`.
-internal spec fn are_skewed(jumps: [Int], floor: Int, longest: Int) -> Bool {
-  jumps.size > 0 and floor >= 0 and every depth in 1..jumps.size {
-    span(jumps, depth) <= 2 * longest and is_merged(jumps, depth) and grows(jumps, floor, depth)
+internal spec fn are_skewed(jumps: [Int], root_depth: Int, longest: Int) -> Bool {
+  jumps.size > 0 and root_depth >= 0 and every depth in 1..jumps.size {
+    span(jumps, depth) <= 2 * longest
+      and is_merged(jumps, depth)
+      and grows(jumps, root_depth, depth)
   }
 }
 
@@ -56,11 +58,11 @@ spec fn is_merged(jumps: [Int], depth: Int) -> Bool {
 
 // As far as the root, each jump in a row is longer than the last, except that the first two may
 // tie.
-spec fn grows(jumps: [Int], floor: Int, depth: Int) -> Bool {
+spec fn grows(jumps: [Int], root_depth: Int, depth: Int) -> Bool {
   second = target(jumps, depth)
   third = target(jumps, second)
-  (second <= floor or span(jumps, second) >= span(jumps, depth))
-    and (second <= floor or third <= floor or span(jumps, third) > span(jumps, second))
+  (second <= root_depth or span(jumps, second) >= span(jumps, depth))
+    and (second <= root_depth or third <= root_depth or span(jumps, third) > span(jumps, second))
 }
 
 spec fn target(jumps: [Int], depth: Int) -> Int {

@@ -156,7 +156,7 @@ proof fn run_is_a_branch<T: Owned>(
   claim tails.is_branch_of(member, tails.released().size, order[runs[at].from..runs[at].to])
 }
 
-proof fn heavier_run_outweighs(
+proof fn stronger_run_outweighs(
   scores: [F64],
   order: [Candidate],
   weighing: Weighing,
@@ -230,7 +230,7 @@ proof fn rival_outweighs<T: Owned>(
   prove at < runs.size - 1 and order[runs[at].from..runs[at].to].has(rival)
   run_is_a_branch(tails, order, runs, at, rival)
   run_is_a_branch(tails, order, runs, runs.size - 1, member)
-  heavier_run_outweighs(lineup.scores, order, weighing, runs[at], last)
+  stronger_run_outweighs(lineup.scores, order, weighing, runs[at], last)
 }
 
 // Once the last run is dropped, the release waits for as long as two others are left.
