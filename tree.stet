@@ -166,8 +166,8 @@ internal fn Tree.fork_depth(self, first: Slot, second: Slot) -> Size {
 
     decreases @depth(a)
 
-    // This step and the next `prove` let an importer's release see that the search returns, which
-    // it needs for the sort in a decision.
+    // This lets an importer's release see that the search returns, which it needs for the sort in a
+    // decision. `stet prove` passes without it, but test/readme.sh and slow/deciders.sh fail.
     prove a != @root and b != @root
     spec depth_before = @depth(a)
 
@@ -182,7 +182,8 @@ internal fn Tree.fork_depth(self, first: Slot, second: Slot) -> Size {
     by_jump = stays_apart and jump_a.depth > @depth(@root)
     (a, b) = (@move_up(a, by_jump), @move_up(b, by_jump))
 
-    // Only an importer's release needs this.
+    // This spells out each move's progress for the same release. No check fails without it today.
+    // slow/deciders.sh is the one that it was written for, so run that if you remove it.
     prove @has(a) and @has(b) and @depth(a) == @depth(b) and @depth(a) < depth_before
   }
 

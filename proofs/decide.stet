@@ -1,3 +1,22 @@
+// Why `decide` keeps its claims.
+//
+// It sorts the survivors once, by `precedes`, so that each branch is a run of the lineup, and
+// `tree_order_is_an_order` shows that they can be sorted that way. Its loop then keeps a list of
+// runs. They hold just the survivors (`are_in`), and come strongest first (`are_ranked`). If there
+// are several, each is one branch at the oldest unreleased position (`are_parted`). On each pass:
+//
+// 1. A bound is exceeded, so some position is unreleased (`nothing_is_stored_without_a_tail`). The
+//    lineup is still sorted there (`sorted_at_the_fork`), so a lone run can be split into branches.
+//    There are at least two (`a_fork_has_two_branches`), so a survivor is always left.
+// 2. The last run is a whole branch, and every other outweighs it (`last_is_weakest`). That gives
+//    the claim on each call of `drop_branch`, and the one that by best, the best is never lost.
+// 3. Once it's dropped, the other runs hold the survivors, and if just one is left, an item has
+//    been released (`the_rest_remain`). So the next pass can rely on the same facts, and the loop
+//    ends.
+// 4. All that the branch shared with the others has been released (`branch_leaves_cleanly`). That
+//    gives the claim that a branch is never thinned.
+//
+// Each of the other lemmas is a step in one of those.
 part of tails
 
 // The order of the lineup, which goes by the slots of the first ancestors that differ.
