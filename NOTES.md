@@ -26,12 +26,8 @@
     Only a decision or a list of branches may add a logarithmic lookup to each comparison.
 
 ## Other rules
-- A limit applies only to the call that's given it. A step never drops a candidate by itself.
-- Pruning and deciding check their scores, and pruning its floor, even when nothing needs dropping,
-  so a bad call shows up at once.
-- A candidate that has already been dropped still needs a place among the scores, but its score is
-  ignored, even if it's NaN. 0 ties with -0.
-- If several candidates are at fault for the same reason, a refusal names the first that the call
-  was given.
+- A score of -0 equals 0, in a tie, at a floor and in a total.
 - By total, weights that are all 0 aren't refused. They tie, so the lowest-numbered survivor's branch
   wins.
+- If several candidates are at fault for the same reason, a refusal names the first that the call
+  was given.
